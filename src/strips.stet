@@ -1,0 +1,118 @@
+// Works out each strip's time. The arithmetic is exact, since a float could round a time that's
+// very near the middle of two tenths the wrong way.
+import big
+
+pub const max_tenths = 864_000  // a day
+pub const max_strips = 100
+const max_denominator = 1000
+const max_stops = 20  // A second strip would take over a day, even from the shortest base time.
+
+// A time in tenths of a second, which is what the timers count.
+pub type Tenths = Int where 1 <= it <= max_tenths
+pub type StripCount = Int where 1 <= it <= max_strips
+type StripNumber = Int where 0 <= it < max_strips
+
+// A fraction of a stop.
+pub data Increment { numerator: Int, denominator: Int }
+  where 1 <= denominator <= max_denominator, 1 <= numerator <= max_stops * denominator
+
+// What the printer sets.
+pub data Plan { base: Tenths, increment: Increment, strips: StripCount }
+
+// Whether base × 2^(strip × increment) >= tenths - 1/2, so that the strip's time rounds to `tenths`
+// or more. To keep to integers, both sides are doubled and raised to the increment's denominator.
+spec fn rounds_to_at_least(plan: Plan, strip: Int, tenths: Int) -> Bool {
+  Increment { numerator, denominator } = plan.increment
+  (2 * tenths - 1).power(denominator)
+    <= (2 * plan.base).power(denominator) * Int(2).power(strip * numerator)
+}
+
+spec fn rounds_to(plan: Plan, strip: Int, tenths: Int) -> Bool {
+  rounds_to_at_least(plan, strip, tenths) and not rounds_to_at_least(plan, strip, tenths + 1)
+}
+
+// If a strip gets at least some time, then it and every later strip get at least any shorter time.
+proof fn times_grow(plan: Plan, strip: Int, tenths: Int, later_strip: Int, fewer_tenths: Int) {
+  require 0 <= strip <= later_strip, 1 <= fewer_tenths <= tenths
+  require rounds_to_at_least(plan, strip, tenths)
+  claim rounds_to_at_least(plan, later_strip, fewer_tenths)
+
+  Increment { numerator, denominator } = plan.increment
+  power_grows_with_base(2 * fewer_tenths - 1, 2 * tenths - 1, denominator)
+  power_grows_with_exponent(2, strip * numerator, later_strip * numerator)
+}
+
+// Returns none if the strip would take over a day.
+fn Plan.time_of(self, strip: StripNumber) -> Tenths? {
+  claim if result is some(time) { rounds_to(self, strip, time) }
+  claim (result is none) == rounds_to_at_least(self, strip, max_tenths + 1)
+
+  Increment { numerator, denominator } = @increment
+  exact = power(2 * @base, denominator).mul(power(2, strip * numerator))
+  if power(2 * max_tenths + 1, denominator).compare(exact) <= 0 { return none }
+
+  proof power_grows_with_base(1, 2 * @base, denominator)
+  var reached = 1, too_long = max_tenths + 1
+  while too_long - reached > 1 {
+    invariant 1 <= reached < too_long <= max_tenths + 1
+    invariant rounds_to_at_least(self, strip, reached)
+    invariant not rounds_to_at_least(self, strip, too_long)
+
+    middle = (reached + too_long) / 2
+    if power(2 * middle - 1, denominator).compare(exact) <= 0 {
+      reached = middle
+    } else {
+      too_long = middle
+    }
+  }
+
+  reached
+}
+
+fn power(base: Size, exponent: Size) -> big.Nat {
+  claim result.value() == base.power(exponent)
+
+  proof powers_agree(base, exponent)
+  big.Nat.from_u64(u64(base)).pow(exponent)
+}
+
+// big's claims and std's lemmas each have their own definition of a power.
+proof fn powers_agree(base: Int, exponent: Int) {
+  claim big.power(base, exponent) == base.power(exponent)
+
+  if exponent > 0 { powers_agree(base, exponent - 1) }
+}
+
+// Returns every strip's time, or none if one would take over a day.
+pub fn Plan.times(self) -> List<Tenths>? {
+  claim if result is some(times) {
+    times.size == @strips and every strip in 0..times.size { rounds_to(self, strip, times[strip]) }
+  }
+
+  claim (result is none) == rounds_to_at_least(self, @strips - 1, max_tenths + 1)
+
+  // No strip is shorter than the one before it.
+  claim if result is some(times) {
+    every strip in 1..times.size { times[strip - 1] <= times[strip] }
+  }
+
+  var times = List<Tenths>()
+  for strip in 0..@strips {
+    invariant times.size == strip
+    invariant every done in 0..strip { rounds_to(self, done, times[done]) }
+    invariant every done in 1..strip { times[done - 1] <= times[done] }
+
+    time = @time_of(strip) else {
+      proof times_grow(self, strip, max_tenths + 1, @strips - 1, max_tenths + 1)
+      return none
+    }
+
+    prove if strip > 0 and times[strip - 1] > time { false } by {
+      times_grow(self, strip - 1, times[strip - 1], strip, time + 1)
+    }
+
+    times.push(time)
+  }
+
+  times
+}
