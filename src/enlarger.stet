@@ -1,0 +1,163 @@
+// One enlarger's progress through a sheet, and the rules for changing it.
+//
+// The controller always has one standing order for the enlarger's timer. Each change makes a new
+// order with the next sequence number, and each report quotes the order that it answers. So a
+// report that has been acted on is out of date from then on, however often it arrives.
+import ./strips { Plan, Tenths }
+
+// A number that a timer picks each time it starts, and has never used before.
+pub type Boot = u64
+
+pub type Event =
+  | poll
+  | lamp_off      // The exposure has run its full time.
+  | start(Plan?)  // It's none if the settings aren't valid.
+  | press         // The printer has moved the paper.
+  | redo          // The printer wants an interrupted strip exposed again.
+  | cancel
+
+pub data Report { boot: Boot, sequence: Size, event: Event }
+
+// An exposure is for one boot of the timer, since a timer that reboots forgets what it has done.
+pub type Phase = idle | exposing(Boot) | waiting | interrupted(Boot) | finished
+
+pub type Enlarger {
+  pub readonly sequence: Size = 0,
+  pub readonly phase: Phase = :idle,
+  pub readonly times: List<Tenths> = [],
+  pub readonly completed: Size = 0,  // This is also the number of the strip that's next.
+}
+  where phase is :idle
+    or if phase is :finished { completed == times.size } else { completed < times.size }
+
+pub fn Enlarger.new() -> Enlarger { Enlarger {} }
+
+pub data Strip { number: Size, of: Size, time: Tenths }
+pub type Order = idle | expose(Strip, Boot) | wait(Strip) | interrupted(Strip) | finished
+
+pub fn Enlarger.order(self) -> Order {
+  claim (result is :expose(_, _)) == (@phase is :exposing(_))
+
+  // An exposure is of the first strip that isn't complete, for that strip's time.
+  claim if result is :expose(strip, boot) {
+    strip.number == @completed and strip.time == @times[@completed] and @phase == :exposing(boot)
+  }
+
+  match @phase {
+    :idle => :idle
+    :exposing(boot) => :expose(@next_strip(), boot)
+    :waiting => :wait(@next_strip())
+    :interrupted(_) => :interrupted(@next_strip())
+    :finished => :finished
+  }
+}
+
+fn Enlarger.next_strip(self) -> Strip {
+  require @completed < @times.size
+
+  Strip { number: @completed, of: @times.size, time: @times[@completed] }
+}
+
+pub table Refusal  | word: Str {
+  bad_settings     | "bad-settings"
+  wrong_key        | "wrong-key"
+  unknown_sequence | "unknown-sequence"
+}
+
+pub type Decision = become(Enlarger) | stay | refuse(Refusal)
+
+pub fn Enlarger.decide(self, report: Report) -> Decision {
+  // No sequence number is used for two orders.
+  claim if result is :become(next) { next.sequence == @sequence + 1 }
+
+  // A strip is completed when its own timer reports the lamp off, and at no other time. Nothing
+  // else but a new sheet moves the enlarger's place, or changes the times.
+  spec names_the_exposure = (@phase == :exposing(report.boot) and report.sequence == @sequence)
+    or (@phase == :interrupted(report.boot) and report.sequence + 1 == @sequence)
+  claim if report.event is :lamp_off and names_the_exposure {
+    result is :become(next) and next.completed == @completed + 1 and next.times == @times
+  } else if result is :become(next) and report.event is not :start(_) {
+    next.completed == @completed and next.times == @times
+  }
+
+  // Start never moves a sheet that's under way. A new sheet begins at strip 0, with its plan's
+  // times.
+  claim if result is :become(next) and report.event is :start(settings) {
+    if @phase is :idle | :finished {
+      next.completed == 0 and settings is some(plan) and plan.times() == next.times
+    } else {
+      next.completed == @completed and next.times == @times
+    }
+  }
+
+  // The lamp comes on exactly when the right key answers the standing order.
+  spec is_right_key = match report.event {
+    :start(settings) =>
+      @phase is :idle | :finished and settings is some(plan) and plan.times() is not none
+    :press => @phase is :waiting
+    :redo => @phase is :interrupted(_)
+    :poll | :lamp_off | :cancel => false
+  }
+
+  claim (result is :become(next) and next.phase is :exposing(_))
+    == (report.sequence == @sequence and is_right_key)
+  claim if result is :become(next) and next.phase is :exposing(boot) { boot == report.boot }
+
+  // A press can't expose a strip that may have had light already, since a sheet only comes to wait
+  // for one by completing a strip.
+  claim if result is :become(next) and next.phase is :waiting { next.completed == @completed + 1 }
+
+  // A strip is interrupted only when another boot answers the order to expose it.
+  claim if result is :become(next) and next.phase is :interrupted(boot) {
+    @phase == :exposing(boot) and report.boot != boot and report.sequence == @sequence
+  }
+
+  // A sheet is never dropped with strips to go, unless the printer cancels it.
+  claim if result is :become(next) and next.phase is :idle { report.event is :cancel }
+
+  if report.sequence > @sequence { return :refuse(:unknown_sequence) }
+  if @is_lamp_off(report) { return @complete_strip() }
+  if report.sequence < @sequence { return :stay }
+
+  match (@phase, report.event) {
+    (:exposing(_) | :waiting | :interrupted(_), :cancel) => @enter(:idle)
+    // Only a later boot can have seen this order, so the one that it was for is gone.
+    (:exposing(boot), _) if boot != report.boot => @enter(:interrupted(boot))
+    (_, :poll | :lamp_off) => :stay
+    (:idle | :finished, :start(plan)) => @start_sheet(plan, report.boot)
+    (:waiting, :press) | (:interrupted(_), :redo) => @enter(:exposing(report.boot))
+    else => :refuse(:wrong_key)
+  }
+}
+
+// Whether the report ends the latest exposure. One that's held up can arrive after the news of a
+// reboot, which made the order that followed that exposure.
+fn Enlarger.is_lamp_off(self, report: Report) -> Bool {
+  report.event is :lamp_off and match @phase {
+    :exposing(boot) => report.boot == boot and report.sequence == @sequence
+    :interrupted(boot) => report.boot == boot and report.sequence == @sequence - 1
+    :idle | :waiting | :finished => false
+  }
+}
+
+fn Enlarger.enter(self, phase: Phase) -> Decision {
+  :become(Enlarger { ..self, sequence: @sequence + 1, phase })
+}
+
+fn Enlarger.complete_strip(self) -> Decision {
+  completed = @completed + 1
+  phase: Phase = if completed == @times.size { :finished } else { :waiting }
+  :become(Enlarger { ..self, sequence: @sequence + 1, phase, completed })
+}
+
+fn Enlarger.start_sheet(self, plan: Plan?, boot: Boot) -> Decision {
+  times = plan?.times() else return :refuse(:bad_settings)
+  :become(Enlarger { sequence: @sequence + 1, phase: :exposing(boot), times, completed: 0 })
+}
+
+// A report that has changed an enlarger does nothing if it comes again, then or at any later time.
+pub proof fn a_repeat_does_nothing(before: Enlarger, later: Enlarger, report: Report) {
+  require before.decide(report) is :become(next)
+    and (later == next or later.sequence > next.sequence)
+  claim later.decide(report) is :stay
+}

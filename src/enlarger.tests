@@ -1,0 +1,69 @@
+import ./strips { Increment }
+
+const plan = Plan { base: 80, increment: Increment { numerator: 1, denominator: 2 }, strips: 2 }
+const first = Strip { number: 0, of: 2, time: 80 }
+const second = Strip { number: 1, of: 2, time: 113 }
+
+// Applies a report that has to change the enlarger, and returns the new order.
+fn Enlarger.apply(edit self, boot: Boot, sequence: Size, event: Event) -> Order {
+  :become(next) = @decide(Report { boot, sequence, event }) else panic("nothing changed")
+  self = copy next
+  @order()
+}
+
+// An enlarger whose order 1 is to expose the first strip, in boot 7.
+fn exposing() -> Enlarger {
+  var enlarger = Enlarger()
+  expect enlarger.apply(7, 0, :start(plan)) == :expose(first, 7)
+  enlarger
+}
+
+test "a sheet runs a strip at a time, and another can follow it" {
+  var enlarger = exposing()
+  expect enlarger.apply(7, 1, :lamp_off) == :wait(second)
+  expect enlarger.apply(7, 2, :press) == :expose(second, 7)
+  expect enlarger.apply(7, 3, :lamp_off) == :finished
+  expect enlarger.apply(7, 4, :start(plan)) == :expose(first, 7)
+}
+
+test "a reboot between strips costs nothing" {
+  var enlarger = exposing()
+  _ = enlarger.apply(7, 1, :lamp_off)
+  expect enlarger.decide(Report { boot: 8, sequence: each(0..=2), event: :poll }) is :stay
+  expect enlarger.apply(8, 2, :press) == :expose(second, 8)
+}
+
+test "after a reboot during a strip, only Redo exposes it again" {
+  var enlarger = exposing()
+  expect enlarger.apply(8, 1, each(Event.poll, :lamp_off, :press)) == :interrupted(first)
+  expect enlarger.decide(Report { boot: 8, sequence: 2, event: :press }) is :refuse(:wrong_key)
+  expect enlarger.apply(8, 2, :redo) == :expose(first, 8)
+  expect enlarger.decide(Report { boot: 7, sequence: 1, event: :lamp_off }) is :stay
+}
+
+test "a lamp-off report that arrives after news of a reboot completes the strip" {
+  var enlarger = exposing()
+  _ = enlarger.apply(8, 1, :poll)
+  expect enlarger.decide(Report { boot: 8, sequence: each(1, 2), event: :lamp_off }) is :stay
+  expect enlarger.apply(7, 1, :lamp_off) == :wait(second)
+  expect enlarger.decide(Report { boot: 8, sequence: 2, event: :redo }) is :stay
+}
+
+test "a late poll from an earlier boot doesn't interrupt a strip" {
+  expect exposing().decide(Report { boot: 6, sequence: 0, event: :poll }) is :stay
+}
+
+test "only Cancel works while the lamp is on" {
+  var enlarger = exposing()
+  event = each(Event.press, :redo, :start(plan))
+  expect enlarger.decide(Report { boot: 7, sequence: 1, event }) is :refuse(:wrong_key)
+  expect enlarger.apply(7, 1, :cancel) == :idle
+  expect enlarger.decide(Report { boot: 7, sequence: 1, event: :lamp_off }) is :stay
+}
+
+test "bad settings and a number that was never sent are refused" {
+  event = Event.start(each(none, some(Plan { ..plan, base: strips.max_tenths })))
+  expect Enlarger().decide(Report { boot: 7, sequence: 0, event }) is :refuse(:bad_settings)
+  expect exposing().decide(Report { boot: 7, sequence: 2, event: :lamp_off })
+    is :refuse(:unknown_sequence)
+}
