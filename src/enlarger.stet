@@ -58,10 +58,11 @@ fn Enlarger.next_strip(self) -> Strip {
   Strip { number: @completed, of: @times.size, time: @times[@completed] }
 }
 
-pub table Refusal  | word: Str {
-  bad_settings     | "bad-settings"
-  wrong_key        | "wrong-key"
-  unknown_sequence | "unknown-sequence"
+pub table Refusal    | word: Str {
+  bad_settings       | "bad-settings"
+  wrong_key          | "wrong-key"
+  unknown_sequence   | "unknown-sequence"
+  too_many_enlargers | "too-many-enlargers"
 }
 
 pub type Decision = become(Enlarger) | stay | refuse(Refusal)

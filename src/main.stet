@@ -5,7 +5,7 @@ import cli
 import net
 import serving
 import tasks
-import ./controller
+import ./controller { Controller }
 import ./timers { Timers, UdpTimers }
 
 data Options is cli.Cli {
@@ -16,6 +16,7 @@ data Options is cli.Cli {
 fn main() {
   Options { listen: address } = cli.read<Options>("darkroom")
   _serving = serving.begin()
+  var controller = Controller {}
   socket = net.listen_udp(address.host, address.port)
   port = LocalPort.of_socket(socket) else panic("an open UDP socket has a port")
   Console.line("listening on {address.line_with_port(port)}")

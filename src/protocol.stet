@@ -1,4 +1,6 @@
 // The text of the datagrams. Each holds one line of words, which README.md describes.
+import ./enlarger { Event, Order, Refusal, Report, Strip }
+import ./strips { Increment, Plan, StripCount, Tenths }
 
 const max_name_size = 32
 
@@ -7,15 +9,68 @@ pub type Name = Text where 1 <= it.size <= max_name_size and it.bytes.all(c => i
 
 fn is_name_byte(c: u8) -> Bool { c is 'a'..='z' | 'A'..='Z' | '0'..='9' | '-' | '_' }
 
-pub data Report { name: Name }
-pub data Reply { name: Name }
+pub data Message { name: Name, report: Report }
+
+pub type Answer = order(Order) | refused(Refusal)
+
+// `sequence` is the order's number. For any other answer, it's the number that the report quoted.
+pub data Reply { name: Name, sequence: Size, answer: Answer }
+
+type Seconds = Decimal(1)
+type Stops = Decimal(3)
 
 // Returns none if the datagram isn't a timer's report.
-pub fn parse(datagram: [u8]) -> Report? {
-  [name, boot, sequence, "poll"] = (try datagram.utf8()).words().list() else return none
-  _ = try boot.to_u64()
-  _ = try sequence.parse_digits(10)
-  Report { name: try Name.of(name) }
+pub fn parse(datagram: [u8]) -> Message? {
+  words = (try datagram.utf8()).words().list()
+  [name, boot, sequence, ..] = words else return none
+  report = Report {
+    boot: try boot.to_u64(),
+    sequence: try Size.of(try sequence.parse_digits(10)),
+    event: try parse_event(words[3..]),
+  }
+
+  Message { name: try Name.of(name), report }
 }
 
-pub fn format(reply: Reply) -> Text { "{reply.name} 0 idle\n" }
+fn parse_event(words: [Str]) -> Event? {
+  match words {
+    ["poll"] => :poll
+    ["off"] => :lamp_off
+    ["start", ..] => :start(parse_plan(words[1..]))
+    ["press"] => :press
+    ["redo"] => :redo
+    ["cancel"] => :cancel
+    else => none
+  }
+}
+
+fn parse_plan(words: [Str]) -> Plan? {
+  [base, increment, count] = words else return none
+  Plan {
+    base: try Tenths.of((try Seconds.read(base)).units),
+    increment: try parse_increment(increment),
+    strips: try StripCount.of(try count.parse_digits(10)),
+  }
+}
+
+// Reads a fraction such as 1/3, or a decimal such as 0.25.
+fn parse_increment(word: Str) -> Increment? {
+  (above, below) = word.cut('/')
+  denominator = below else return Increment.of_fraction((try Stops.read(word)).units, 1000)
+  Increment.of_fraction(try above.parse_digits(10), try denominator.parse_digits(10))
+}
+
+pub fn format(reply: Reply) -> Text {
+  answer = match reply.answer {
+    :order(:idle) => "idle"
+    :order(:expose(strip, boot)) => "expose {format_strip(strip)} {boot}"
+    :order(:wait(strip)) => "wait {format_strip(strip)}"
+    :order(:interrupted(strip)) => "interrupted {format_strip(strip)}"
+    :order(:finished) => "finished"
+    :refused(refusal) => "refused {refusal.word}"
+  }
+
+  "{reply.name} {reply.sequence} {answer}\n"
+}
+
+fn format_strip(strip: Strip) -> Text { "{strip.number} {strip.of} {Seconds.units(strip.time)}" }

@@ -13,8 +13,15 @@ pub type StripCount = Int where 1 <= it <= max_strips
 type StripNumber = Int where 0 <= it < max_strips
 
 // A fraction of a stop.
-pub data Increment { numerator: Int, denominator: Int }
-  where 1 <= denominator <= max_denominator, 1 <= numerator <= max_stops * denominator
+pub data Increment { numerator: Int, denominator: Int } where is_increment(numerator, denominator)
+
+fn is_increment(numerator: Int, denominator: Int) -> Bool {
+  1 <= denominator <= max_denominator and 1 <= numerator <= max_stops * denominator
+}
+
+pub fn Increment.of_fraction(numerator: Int, denominator: Int) -> Increment? {
+  if is_increment(numerator, denominator) { Increment { numerator, denominator } } else { none }
+}
 
 // What the printer sets.
 pub data Plan { base: Tenths, increment: Increment, strips: StripCount }

@@ -2,13 +2,13 @@
 // itself until it's answered, so the controller keeps no addresses and resends nothing.
 import net
 import tasks
-import ./protocol { Reply, Report }
+import ./protocol { Message, Reply }
 
 const max_datagram_size = 512
 
 pub port Timers {
   // Waits for a report from any timer. Returns :stopped when the server is shutting down.
-  next_report() within forever -> ok(Report) | stopped | broken
+  next_report() within forever -> ok(Message) | stopped | broken
 
   // Answers the latest report. Like any datagram, the reply may be lost.
   reply(reply: Reply) within 10s
@@ -25,9 +25,9 @@ pub UdpTimers is Timers {
       match Udp.receive(@socket, edit datagram, max_datagram_size) {
         :ok(_, sender) => {
           // Anything else gets no reply, or two servers could answer each other forever.
-          report = protocol.parse(datagram) else continue
+          message = protocol.parse(datagram) else continue
           @latest_sender = sender
-          return :ok(report)
+          return :ok(message)
         }
         :refused | :timed_out => {}
         :canceled => return :stopped

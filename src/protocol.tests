@@ -1,0 +1,41 @@
+fn event_of(text: Str) -> Event? { parse("left 7 3 {text}")?.report.event }
+
+fn plan(base: Tenths, numerator: Int, denominator: Int, count: StripCount) -> Plan {
+  Plan { base, increment: Increment { numerator, denominator }, strips: count }
+}
+
+test "a report names its enlarger, its boot and the order that it answers" {
+  report = Report { boot: u64.max_value(), sequence: 3, event: :lamp_off }
+  expect parse("Left_2-a 18446744073709551615 3 off\r\n") == Message { name: "Left_2-a", report }
+}
+
+test "an increment is a fraction or a decimal" {
+  expect event_of("start 8 1/3 5") == :start(plan(80, 1, 3, 5))
+  expect event_of("start 0.1 0.125 100") == :start(plan(1, 125, 1000, 100))
+  expect event_of("start 86400.0 20 1") == :start(plan(864_000, 20_000, 1000, 1))
+}
+
+test "settings that are out of range are never rounded or guessed at" {
+  base = each("0", "-8", "8.25", "86400.1", "99999999999999999999", "long")
+  expect event_of("start {base} 1/3 5") == :start(none)
+}
+
+test "an increment has to make strips longer" {
+  increment = each("0", "0/3", "-1/3", "-0.5", "1/0", "1/1001", "0.3333", "21", "1/3/3", "/")
+  expect event_of("start 8 {increment} 5") == :start(none)
+}
+
+test "a start has 1 to 100 strips, and nothing more" {
+  expect event_of("start 8 1/3 {each("0", "101", "", "5 5")}") == :start(none)
+}
+
+test "anything else isn't a report" {
+  line = each("", "left 7 3", "left 7 3 press hard", "left 7 -3 off", "left x 3 off", "l/ 7 3 off")
+  expect parse(line) is none
+  expect parse("{"a".repeat(33)} 7 3 off") is none
+  expect parse([0xff, ' ', '7', ' ', '3', ' ', 'o', 'f', 'f']) is none
+}
+
+test "a reply is never taken for a report" (sequence: Size, answer: Answer) {
+  expect parse(format(Reply { name: "7", sequence, answer })) is none
+}
