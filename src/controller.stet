@@ -1,6 +1,7 @@
-// Answers the timers' reports, one at a time.
-import ./enlarger { Enlarger, Refusal }
-import ./protocol { Message, Name, Reply }
+// Answers the timers' reports, one at a time. A change is on disk before any timer hears of it.
+import ./enlarger { Enlarger }
+import ./journal { Journal }
+import ./protocol { Answer, Message, Name, Reply }
 import ./timers { Timers }
 
 // An enlarger is never forgotten, because its sequence numbers mustn't start again.
@@ -27,12 +28,37 @@ pub fn Controller.serve(edit self) {
 }
 
 fn Controller.answer(edit self, message: Message) -> Reply {
+  // Only what the rules decide is saved, and only for the enlarger that reported.
+  claim before Journal.save(name, saved) {
+    name == message.name and (old self).enlarger(name).decide(message.report) == :become(saved)
+  }
+
+  // What's in memory changes exactly when a save succeeds, and to what was saved.
+  claim every Journal.save(name, saved) returned is_saved {
+    if is_saved { @enlarger(name) == saved }
+  }
+
+  claim every name: Name {
+    @enlarger(name) == (old self).enlarger(name)
+      or (name == message.name and Journal.save returned true)
+  }
+
+  // The only order that's given is the standing one, with its own number.
+  claim result.name == message.name
+  claim if result.answer is :order(order) {
+    order == @enlarger(message.name).order() and result.sequence == @enlarger(message.name).sequence
+  }
+
+  if not Journal.is_sound() { return no_order(message, :later) }
+
   match @enlarger(message.name).decide(message.report) {
     :stay => {}
-    :refuse(reason) => return refusal(message, reason)
+    :refuse(reason) => return no_order(message, :refused(reason))
     :become(next) => {
-      if not @has_room_for(message.name) { return refusal(message, :too_many_enlargers) }
+      if not @has_room_for(message.name) { return no_order(message, :refused(:too_many_enlargers)) }
+      if not Journal.save(message.name, next) { return no_order(message, :later) }
       @enlargers[message.name] = next
+      Journal.compact(@enlargers)
     }
   }
 
@@ -46,6 +72,6 @@ fn Controller.has_room_for(self, name: Name) -> Bool {
   @enlargers.has(name) or @enlargers.size < max_enlargers
 }
 
-fn refusal(message: Message, reason: Refusal) -> Reply {
-  Reply { name: message.name, sequence: message.report.sequence, answer: :refused(reason) }
+fn no_order(message: Message, answer: Answer) -> Reply {
+  Reply { name: message.name, sequence: message.report.sequence, answer }
 }

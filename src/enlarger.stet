@@ -3,6 +3,7 @@
 // The controller always has one standing order for the enlarger's timer. Each change makes a new
 // order with the next sequence number, and each report quotes the order that it answers. So a
 // report that has been acted on is out of date from then on, however often it arrives.
+import bytes { Bytes }
 import ./strips { Plan, Tenths }
 
 // A number that a timer picks each time it starts, and has never used before.
@@ -29,6 +30,8 @@ pub type Enlarger {
 }
   where phase is :idle
     or if phase is :finished { completed == times.size } else { completed < times.size }
+
+pub Enlarger is Bytes
 
 pub fn Enlarger.new() -> Enlarger { Enlarger {} }
 

@@ -1,10 +1,13 @@
 // These tests run the real main on a simulated network, disk and clock.
-import server/scenarios { checkpoint, send_sigterm, udp_connect_to, write_bytes }
+import server/scenarios {
+  DiskFault, becomes_true, checkpoint, kill, power_loss, run_command, send_sigterm, set_disk_fault,
+  start, udp_connect_to, write_bytes,
+}
 
 with scenarios
 
 fn with_server(scene: fn()) {
-  scenarios.run(main, settings: ["--listen", "127.0.0.1:8090"], scene)
+  scenarios.run(main, settings: ["--listen", "127.0.0.1:8090", "--data", "data"], scene)
 }
 
 // Sends a datagram from the enlarger that it names, and returns the reply, or "" if none comes.
@@ -86,5 +89,86 @@ test "enlargers that start at the same time each get their own sheet" {
 
     expect send("e1 7 1 off") == "e1 2 wait 1 2 4.0"
     expect send("e2 7 1 poll") == "e2 1 expose 0 2 3.0 7"
+  })
+}
+
+// A sheet of two strips, as each report and the order that it gets.
+const sheet = [
+  ("left 7 0 start 8 1 2", "left 1 expose 0 2 8.0 7"),
+  ("left 7 1 off", "left 2 wait 1 2 16.0"),
+  ("left 7 2 press", "left 3 expose 1 2 16.0 7"),
+  ("left 7 3 off", "left 4 finished"),
+]
+
+test "a restart at any step gives the same order under the same number" {
+  with_server(() => {
+    stop = each("kill", "power", "sigterm")
+    for (report, order) in sheet {
+      expect send(report) == order
+      match stop {
+        "kill" => kill()
+        "power" => power_loss()
+        else => send_sigterm()
+      }
+
+      start([])
+      expect send("left 7 0 poll") == order
+      expect send(report) == order
+    }
+  })
+}
+
+test "a timer and the controller that lose power together resume at the strip that was lit" {
+  with_server(() => {
+    for (report, _) in sheet[..3] { _ = send(report) }
+
+    power_loss()
+    start([])
+    expect send("left 8 0 poll") == "left 3 expose 1 2 16.0 7"
+    expect send("left 8 3 poll") == "left 4 interrupted 1 2 16.0"
+    power_loss()
+    start([])
+    expect send("left 8 4 redo") == "left 5 expose 1 2 16.0 8"
+  })
+}
+
+test "a step that can't be saved is put off until the disk works" {
+  with_server(() => {
+    fault = each(DiskFault.full, :error)
+    for sequence, (report, order) in sheet {
+      set_disk_fault(fault)
+      expect send(report) == "left {sequence} later"
+      set_disk_fault(:ok)
+      expect send(report) == order
+    }
+
+    power_loss()
+    start([])
+    expect send("left 7 0 poll") == "left 4 finished"
+  })
+}
+
+test "whatever fails, an order that a timer has heard is never taken back" {
+  with_server(() => {
+    var heard = 0
+    simulate(() => {
+      for (report, order) in sheet {
+        if send(report) != order { break }
+        heard += 1
+      }
+    })
+
+    // The timer repeats the report that went unanswered, and the sheet carries on from there.
+    for (report, order) in sheet[heard..] { expect becomes_true(1m, () => send(report) == order) }
+
+    power_loss()
+    start([])
+    expect send("left 7 0 poll") == "left 4 finished"
+  })
+}
+
+test "a second server can't use the same data" {
+  with_server(() => {
+    expect run_command("--listen 127.0.0.1:8091 --data data").exit_code == 3
   })
 }

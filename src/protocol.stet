@@ -11,7 +11,8 @@ fn is_name_byte(c: u8) -> Bool { c is 'a'..='z' | 'A'..='Z' | '0'..='9' | '-' | 
 
 pub data Message { name: Name, report: Report }
 
-pub type Answer = order(Order) | refused(Refusal)
+// `later` says that the disk is failing, so the timer should go on repeating its report.
+pub type Answer = order(Order) | refused(Refusal) | later
 
 // `sequence` is the order's number. For any other answer, it's the number that the report quoted.
 pub data Reply { name: Name, sequence: Size, answer: Answer }
@@ -68,6 +69,7 @@ pub fn format(reply: Reply) -> Text {
     :order(:interrupted(strip)) => "interrupted {format_strip(strip)}"
     :order(:finished) => "finished"
     :refused(refusal) => "refused {refusal.word}"
+    :later => "later"
   }
 
   "{reply.name} {reply.sequence} {answer}\n"
