@@ -17,6 +17,13 @@ SocketFailed is Shown {
 
 // Returns when the server is shutting down.
 pub fn Controller.serve(edit self) {
+  // A timer hears only what `answer` returned, and nothing else saves.
+  claim before Timers.reply(reply) {
+    last Controller.answer returned answered and answered == reply
+  }
+
+  claim never uses Journal except [Controller.answer]
+
   loop {
     match Timers.next_report() {
       :ok(message) => _ = Timers.reply(@answer(message))
@@ -47,6 +54,11 @@ fn Controller.answer(edit self, message: Message) -> Reply {
   claim result.name == message.name
   claim if result.answer is :order(order) {
     order == @enlarger(message.name).order() and result.sequence == @enlarger(message.name).sequence
+  }
+
+  // No order is given while the journal is in doubt.
+  claim if result.answer is :order(_) {
+    Journal.is_sound returned true and not Journal.save returned false
   }
 
   if not Journal.is_sound() { return no_order(message, :later) }

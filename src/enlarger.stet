@@ -144,19 +144,27 @@ fn Enlarger.is_lamp_off(self, report: Report) -> Bool {
   }
 }
 
+fn Enlarger.next_sequence(self) -> Size {
+  Size.of(@sequence + 1) else panic("an enlarger never gets 2^56 orders")
+}
+
 fn Enlarger.enter(self, phase: Phase) -> Decision {
-  :become(Enlarger { ..self, sequence: @sequence + 1, phase })
+  proved require @completed < @times.size and phase is not :finished
+
+  :become(Enlarger { ..self, sequence: @next_sequence(), phase })
 }
 
 fn Enlarger.complete_strip(self) -> Decision {
+  proved require @completed < @times.size
+
   completed = @completed + 1
   phase: Phase = if completed == @times.size { :finished } else { :waiting }
-  :become(Enlarger { ..self, sequence: @sequence + 1, phase, completed })
+  :become(Enlarger { ..self, sequence: @next_sequence(), phase, completed })
 }
 
 fn Enlarger.start_sheet(self, plan: Plan?, boot: Boot) -> Decision {
   times = plan?.times() else return :refuse(:bad_settings)
-  :become(Enlarger { sequence: @sequence + 1, phase: :exposing(boot), times, completed: 0 })
+  :become(Enlarger { sequence: @next_sequence(), phase: :exposing(boot), times, completed: 0 })
 }
 
 // A report that has changed an enlarger does nothing if it comes again, then or at any later time.

@@ -1,6 +1,8 @@
 // darkroom --listen HOST:PORT --data FOLDER
 //
 // Runs f-stop test strips on a darkroom's enlarger timers. README.md has the protocol.
+must only panic explicitly
+
 import cli
 import net
 import serving
