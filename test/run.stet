@@ -1,9 +1,11 @@
-// Runs the built server on real sockets. It starts in an empty folder, with the program's path in
-// PROGRAM and a free port in PORT.
+// Runs the built server on real sockets and a real disk, up to its largest sizes. It starts in an
+// empty folder, with the program's path in PROGRAM and a free port in PORT.
 import exec
 import net
 import settings
 import tasks
+
+const max_enlargers = 10_000
 
 fn start_server(port: net.Port) -> exec.Child {
   program = Env.get("PROGRAM") else panic("PROGRAM isn't set")
@@ -14,17 +16,49 @@ fn start_server(port: net.Port) -> exec.Child {
   server
 }
 
-fn check(socket: net.Socket, report: Str, expected: Str) {
+fn send(socket: net.Socket, report: Str) -> Text {
   if Udp.write(socket, report) is not :sent { panic("couldn't send {report}") }
   var reply = List<u8>()
   _ = tasks.limit_waits(30s, () => Udp.receive(socket, edit reply, 512))
-  if reply.utf8_lossy() != "{expected}\n" { panic("{report} got {reply.utf8_lossy()}") }
+  reply.utf8_lossy().trim_suffix("\n")
+}
+
+fn check(socket: net.Socket, report: Str, expected: Str) {
+  reply = send(socket, report)
+  if reply != expected { panic("{report} got {reply}") }
+}
+
+// This sheet has the most strips, and nearly the longest times and the costliest arithmetic.
+fn run_largest_sheet(socket: net.Socket) {
+  name = "n".repeat(32)
+  boot = u64.max_value()
+  var order = send(socket, "{name} {boot} 0 start 80000 1/1000 100")
+  for strip in 0..100 {
+    time = (80_000.0 * F64(2).pow(F64(strip) / 1000.0)).to_fixed(1)
+    if order != "{name} {2 * strip + 1} expose {strip} 100 {time} {boot}" { panic("got {order}") }
+    order = send(socket, "{name} {boot} {2 * strip + 1} off")
+    if strip < 99 { order = send(socket, "{name} {boot} {2 * strip + 2} press") }
+  }
+
+  if order != "{name} 200 finished" { panic("got {order}") }
 }
 
 fn main() {
   port = settings.port("PORT") else panic("PORT isn't set")
-  server = start_server(port)
+  killed = start_server(port)
   :ok(socket) = Udp.connect("127.0.0.1", port) else panic("there's no socket")
-  check(socket, "left 7 0 poll", "left 0 idle")
+  run_largest_sheet(socket)
+  for n in 1..max_enlargers {
+    check(socket, "e{n} 7 0 start 8 1/12 100", "e{n} 1 expose 0 100 8.0 7")
+  }
+
+  check(socket, "e1 7 1 off", "e1 2 wait 1 100 8.5")
+  _ = exec.stop(killed, :kill, 10s)
+
+  server = start_server(port)
+  check(socket, "extra 7 0 start 8 1 2", "extra 0 refused too-many-enlargers")
+  check(socket, "e1 7 2 press", "e1 3 expose 1 100 8.5 7")
+  for n in 2..max_enlargers { check(socket, "e{n} 7 1 poll", "e{n} 1 expose 0 100 8.0 7") }
+
   if exec.stop(server, :term, 10s) is not :exited(0) { panic("the server didn't stop cleanly") }
 }
