@@ -40,6 +40,12 @@ fn Controller.answer(edit self, message: Message) -> Reply {
     name == message.name and (old self).enlarger(name).decide(message.report) == :become(saved)
   }
 
+  // A change is only put off if the journal fails, or there's no room for a new enlarger.
+  spec is_change = (old self).enlarger(message.name).decide(message.report) is :become(_)
+  claim if is_change and (old self).has_room_for(message.name) {
+    Journal.is_sound returned false or Journal.save called
+  }
+
   // What's in memory changes exactly when a save succeeds, and to what was saved.
   claim every Journal.save(name, saved) returned is_saved {
     if is_saved { @enlarger(name) == saved }
