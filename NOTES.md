@@ -10,3 +10,15 @@
 3. After any restart, my sheet goes on at the first strip that isn't recorded complete, never earlier or later.
 4. A repeated command with the same sequence number never exposes my paper twice.
 5. The lamp never comes on unless I've pressed a key for that very exposure.
+
+## Other rules
+- Each strip gets its whole time by itself. The times aren't additions to what earlier strips gave.
+- A base time finer than a tenth of a second is refused, and not rounded.
+- An increment is more than 0 and at most 20 stops. It has a denominator of at most 1,000, or at most three decimal places.
+- A sheet is refused at Start if any of its strips would take over a day.
+- Start is refused while a sheet is under way, so that a slip can't lose the printer's place. Cancel first.
+- A sheet never expires, and nor does a key press. One that's made while the controller is down takes effect when it's back, unless the timer has been switched off.
+- If a lamp-off report arrives after the news of a reboot, and before Redo or Cancel, the strip counts as complete.
+- The controller keeps up to 10,000 enlargers, each from its first Start, and never forgets one. Names are case-sensitive.
+- If the data folder is lost or restored from a backup, sequence numbers go back, and timers get `unknown-sequence`. The cure is to switch every timer off and on, and cancel its sheet.
+- The exit code is 0 after SIGTERM, 2 for a bad option, 3 if another server has the data, 4 if the data is damaged, and 1 for any other failure.

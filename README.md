@@ -1,5 +1,66 @@
 # Darkroom timer server
-A UDP controller that runs f-stop test strips on a darkroom's enlarger timers.
+A UDP controller that runs f-stop test strips on a darkroom's enlarger timers. It copes with lost and repeated packets, timers that reboot, and its own restarts.
 
     stet build
     tmp/main --listen 127.0.0.1:7300 --data data
+
+For real timers, listen on the machine's address on the darkroom's network. There's no sign-in, so keep that network private. The folder `data` holds each enlarger's progress.
+
+You can play a timer from bash. This starts three strips from 8 seconds, a third of a stop apart:
+
+    exec 3<>/dev/udp/127.0.0.1/7300
+    timer() { echo "$@" >&3; timeout 2 head -n 1 <&3; }
+    timer left 7 0 start 8 1/3 3    # left 1 expose 0 3 8.0 7
+    timer left 7 1 off              # left 2 wait 1 3 10.1
+    timer left 7 2 press            # left 3 expose 1 3 10.1 7
+    timer left 7 2 press            # left 3 expose 1 3 10.1 7
+
+## The protocol
+Each datagram is one line of at most 512 bytes. The printer's dials and keys are on the timer. A timer sends a *report*, and the controller replies with that enlarger's standing *order*. A datagram that isn't a report gets no reply.
+
+### Reports: `NAME BOOT SEQUENCE EVENT`
+- NAME is the enlarger's own, of up to 32 letters, digits, `-` and `_`.
+- BOOT is a number under 2^64 that the timer picks each time it starts, and has never used before.
+- SEQUENCE is the number of the newest order that it has heard in this boot, or 0 if there's none.
+
+| Event | It means |
+|-|-|
+| `poll` | There's nothing new. |
+| `start BASE INCREMENT STRIPS` | Begin a sheet, and expose its first strip. BASE is in seconds, to a tenth. INCREMENT is in stops, as `1/3` or `0.25`. STRIPS is 1 to 100. |
+| `off` | The exposure ran its full time, and the lamp is off. |
+| `press` | The paper has been moved, so expose the next strip. |
+| `redo` | Expose the interrupted strip again, for its whole time. |
+| `cancel` | Give up this sheet. |
+
+### Replies: `NAME SEQUENCE ORDER`
+Each new order has the next sequence number. Strips count from 0.
+
+| Order | It means |
+|-|-|
+| `idle`, `finished` | There's no sheet, or its last strip is complete. Start begins another. |
+| `expose STRIP STRIPS SECONDS BOOT` | Light the lamp for that long. |
+| `wait STRIP STRIPS SECONDS` | That strip is next, once the printer moves the paper and presses the button. |
+| `interrupted STRIP STRIPS SECONDS` | The timer rebooted, and that strip may have had none, some or all of its light. The printer chooses Redo or Cancel. If it had all of it, cap the lens and press Redo. |
+
+Two replies aren't orders, and quote the report's own SEQUENCE:
+- `later` means that the controller's disk is failing. The timer goes on repeating its report.
+- `refused REASON` means that nothing was done, and the timer goes back to `poll`. REASON is `bad-settings`, `wrong-key`, `unknown-sequence` or `too-many-enlargers`.
+
+### What a timer must do
+It needs to remember nothing through a reboot.
+1. Report at once when something happens, and again every half second. Repeat an event until a newer order or a refusal comes, and take no other key meanwhile.
+2. Ignore an order unless it has this timer's name, and a higher number than any that it has heard in this boot.
+3. Light the lamp only for an `expose` that has its current BOOT. For any other BOOT, just quote that order's number in its polls, which tells the controller of the reboot.
+4. Send `off` only after the full time. While the lamp is lit, take no key but Cancel, which puts it out and sends `cancel`.
+
+## What's proved
+- A strip's time is exactly base × 2^(n × increment), to the nearest tenth, and is never shorter than the one before.
+- A strip is completed exactly when the boot that was told to expose it reports the lamp off for that exposure, unless the printer has chosen Redo or Cancel since, or the disk fails. No other report moves a sheet's place.
+- An order to expose is for the first strip that isn't complete, and for that strip's time. Only the right key, in answer to the standing order, makes a new one. For an interrupted strip, that key is Redo.
+- Each new order has the next sequence number, and a report that has been acted on does nothing if it comes again.
+- An enlarger changes, and its timer hears of that, only after the journal has said that the change is saved. No report changes another enlarger.
+
+## What's only tested
+- That a restart loads what was saved, and so resumes at the right strip. Simulations kill the server, cut its power and break its disk.
+- That the paper gets each strip once, in order. The tests run timers that keep the four rules above, on a network that loses, copies and reorders datagrams. The club's own timers have to keep those rules too, since the controller can't stop the network from copying an order.
+- Reading and writing the datagrams, and the limits on sizes.
