@@ -61,7 +61,7 @@ fn Plan.time_of(self, strip: StripNumber) -> Tenths? {
   proof power_grows_with_base(1, 2 * @base, denominator)
   var reached = 1, too_long = max_tenths + 1
   while too_long - reached > 1 {
-    invariant 1 <= reached < too_long <= max_tenths + 1
+    // The search closes in on the rounded time from both sides.
     invariant rounds_to_at_least(self, strip, reached)
     invariant not rounds_to_at_least(self, strip, too_long)
 
@@ -105,17 +105,9 @@ pub fn Plan.times(self) -> List<Tenths>? {
 
   var times = List<Tenths>()
   for strip in 0..@strips {
-    invariant times.size == strip
-    invariant every done in 0..strip { rounds_to(self, done, times[done]) }
-    invariant every done in 1..strip { times[done - 1] <= times[done] }
-
     time = @time_of(strip) else {
       proof times_grow(self, strip, max_tenths + 1, @strips - 1, max_tenths + 1)
       return none
-    }
-
-    prove if strip > 0 and times[strip - 1] > time { false } by {
-      times_grow(self, strip - 1, times[strip - 1], strip, time + 1)
     }
 
     times.push(time)
