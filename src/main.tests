@@ -161,9 +161,12 @@ test "whatever fails, an order that a timer has heard is never taken back" {
     // The timer repeats the report that went unanswered, and the sheet carries on from there.
     for (report, order) in sheet[heard..] { expect becomes_true(1m, () => send(report) == order) }
 
+    // This asks from a new socket, since the network may have left a copy of a reply in the old
+    // one.
     power_loss()
     start([])
-    expect send("left 7 0 poll") == "left 4 finished"
+    udp_connect_to("new socket", 8090)
+    expect write_bytes("new socket", "left 7 0 poll", 1s).bytes() == "left 4 finished\n"
   })
 }
 
