@@ -119,6 +119,12 @@ pub fn Enlarger.decide(self, report: Report) -> Decision {
   // A sheet is never dropped with strips to go, unless the printer cancels it.
   claim if result is :become(next) and next.phase is :idle { report.event is :cancel }
 
+  // Cancel always gives up a sheet that's under way, whichever boot it comes from.
+  spec is_under_way = @phase is not :idle | :finished
+  claim if is_under_way and report.event is :cancel and report.sequence == @sequence {
+    result is :become(next) and next.phase is :idle
+  }
+
   if report.sequence > @sequence { return :refuse(:unknown_sequence) }
   if @is_lamp_off(report) { return @complete_strip() }
   if report.sequence < @sequence { return :stay }

@@ -72,6 +72,20 @@ test "a strip that a reboot interrupts waits for Redo or Cancel" {
   })
 }
 
+test "a printer can give up a sheet between strips, and start another" {
+  with_server(() => {
+    _ = send("left 7 0 start 8 1/3 3")
+    expect send("left 7 1 off") == "left 2 wait 1 3 10.1"
+    expect send("left 7 2 start 5 1 2") == "left 2 refused wrong-key"
+    expect send("left 7 2 cancel") == "left 3 idle"
+    power_loss()
+    start([])
+    expect send("left 7 2 press") == "left 3 idle"
+    expect send("left 7 3 start 5 1 2") == "left 4 expose 0 2 5.0 7"
+    expect send("left 7 2 cancel") == "left 4 expose 0 2 5.0 7"
+  })
+}
+
 test "a refusal says why, and changes nothing" {
   with_server(() => {
     expect send("left 7 0 start 8 0 3") == "left 0 refused bad-settings"
