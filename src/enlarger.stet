@@ -39,11 +39,18 @@ pub data Strip { number: Size, of: Size, time: Tenths }
 pub type Order = idle | expose(Strip, Boot) | wait(Strip) | interrupted(Strip) | finished
 
 pub fn Enlarger.order(self) -> Order {
-  claim (result is :expose(_, _)) == (@phase is :exposing(_))
+  // The printer moves the paper on `wait`, so that mustn't be shown for an interrupted strip.
+  claim match result {
+    :idle => @phase is :idle
+    :expose(_, boot) => @phase == :exposing(boot)
+    :wait(_) => @phase is :waiting
+    :interrupted(_) => @phase is :interrupted(_)
+    :finished => @phase is :finished and @completed == @times.size
+  }
 
-  // An exposure is of the first strip that isn't complete, for that strip's time.
-  claim if result is :expose(strip, boot) {
-    strip.number == @completed and strip.time == @times[@completed] and @phase == :exposing(boot)
+  // An order is about the first strip that isn't complete, and gives that strip's time.
+  claim if result is :expose(strip, _) | :wait(strip) | :interrupted(strip) {
+    strip.number == @completed and strip.of == @times.size and strip.time == @times[@completed]
   }
 
   match @phase {
@@ -116,6 +123,12 @@ pub fn Enlarger.decide(self, report: Report) -> Decision {
     @phase == :exposing(boot) and report.boot != boot and report.sequence == @sequence
   }
 
+  // A reboot never leaves a sheet stuck at an exposure. Whatever the new boot says to that order,
+  // the strip is interrupted, unless it's Cancel.
+  claim if @phase is :exposing(boot) and report.boot != boot and report.sequence == @sequence {
+    result is :become(next) and (report.event is :cancel or next.phase == :interrupted(boot))
+  }
+
   // A sheet is never dropped with strips to go, unless the printer cancels it.
   claim if result is :become(next) and next.phase is :idle { report.event is :cancel }
 
@@ -123,6 +136,20 @@ pub fn Enlarger.decide(self, report: Report) -> Decision {
   spec is_under_way = @phase is not :idle | :finished
   claim if is_under_way and report.event is :cancel and report.sequence == @sequence {
     result is :become(next) and next.phase is :idle
+  }
+
+  // Only a key or a number that was never sent is refused, and the reason that's given is true.
+  claim (result is :refuse(:unknown_sequence)) == (report.sequence > @sequence)
+  claim if result is :refuse(reason) and report.sequence <= @sequence {
+    report.sequence == @sequence
+      and report.event is not :poll | :lamp_off
+      and reason
+        == if report.event is :start(_) and not is_under_way { :bad_settings } else { :wrong_key }
+  }
+
+  // A timer repeats a key until it gets a newer order or a refusal, so it always gets one of them.
+  claim if report.sequence == @sequence and report.event is not :poll | :lamp_off {
+    result is not :stay
   }
 
   if report.sequence > @sequence { return :refuse(:unknown_sequence) }
