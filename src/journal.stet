@@ -35,6 +35,9 @@ pub fn open(folder: Path, edit enlargers: Map<Name, Enlarger>) -> DiskJournal {
 pub DiskJournal is Journal {
   fn save(edit self, name: Name, enlarger: Enlarger) -> Bool {
     claim result == (wal.BlockingLog.append returned _)
+    claim before wal.BlockingLog.append(_, appended) {
+      appended == bytes.encode(Record { name, enlarger })
+    }
 
     @log.append(bytes.encode(Record { name, enlarger })) catch e {
       Log.line("couldn't save {name}: {e}")
@@ -44,7 +47,11 @@ pub DiskJournal is Journal {
     true
   }
 
-  fn is_sound(edit self) -> Bool { @log.repair() }
+  fn is_sound(edit self) -> Bool {
+    claim result == (last wal.BlockingLog.repair returned true)
+
+    @log.repair()
+  }
 
   fn compact(edit self, enlargers: Map<Name, Enlarger>) {
     @log.checkpoint_if_due(put => {

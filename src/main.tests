@@ -162,6 +162,21 @@ test "a step that can't be saved is put off until the disk works" {
   })
 }
 
+test "no order is given while a record that failed could still be replayed" {
+  with_server(() => {
+    _ = send("left 7 0 start 8 1 2")
+    set_disk_fault(:error)
+    expect send("left 7 1 off") == "left 1 later"
+    expect send("left 8 0 poll") == "left 0 later"
+    expect send("right 7 0 poll") == "right 0 later"
+    set_disk_fault(:ok)
+    expect send("left 8 0 poll") == "left 1 expose 0 2 8.0 7"
+    if each(true, false) { kill() } else { power_loss() }
+    start([])
+    expect send("left 8 0 poll") == "left 1 expose 0 2 8.0 7"
+  })
+}
+
 test "whatever fails, an order that a timer has heard is never taken back" {
   with_server(() => {
     var heard = 0
