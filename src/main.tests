@@ -29,6 +29,13 @@ test "a datagram that isn't a report gets no reply" {
   })
 }
 
+test "a report may fill 512 bytes, and no more" {
+  with_server(() => {
+    expect send("left 7 0 poll".pad_end(512)) == "left 0 idle"
+    expect send("left 7 0 poll".pad_end(513)) == ""
+  })
+}
+
 test "the server stops at once when it's told to" {
   with_server(() => {
     since = checkpoint()

@@ -20,6 +20,14 @@ pub fn UdpTimers.new(socket: net.SocketId) -> UdpTimers { UdpTimers { socket } }
 
 pub UdpTimers is Timers {
   fn next_report(edit self) -> Timers.next_report {
+    // Nothing that a timer sends or fails to hear ends the server. Only its own socket does, or a
+    // shutdown.
+    claim match result {
+      :ok(_) => last Udp.receive returned :ok(_, _)
+      :broken => last Udp.receive returned :closed | :malformed
+      else => last Udp.receive returned :canceled
+    }
+
     loop {
       var datagram = List<u8>()
       match Udp.receive(@socket, edit datagram, max_datagram_size) {
