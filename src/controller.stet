@@ -24,6 +24,16 @@ pub fn Controller.serve(edit self) {
 
   claim never uses Journal except [Controller.answer]
 
+  // Only what a timer reported is acted on.
+  claim before Controller.answer(_, message) { last Timers.next_report returned :ok(message) }
+
+  // Only a shutdown or a broken socket ends it, and never a report or a reply that's lost.
+  claim if succeeds {
+    last Timers.next_report returned :stopped | :canceled
+  } else {
+    last Timers.next_report returned :broken | :malformed
+  }
+
   loop {
     match Timers.next_report() {
       :ok(message) => _ = Timers.reply(@answer(message))
@@ -38,6 +48,17 @@ fn Controller.answer(edit self, message: Message) -> Reply {
   // Only what the rules decide is saved, and only for the enlarger that reported.
   claim before Journal.save(name, saved) {
     name == message.name and (old self).enlarger(name).decide(message.report) == :become(saved)
+  }
+
+  // Compacting is given every enlarger, with the change that was just saved.
+  claim before Journal.compact(kept) {
+    last Journal.save returned true and every name: Name {
+      if name == message.name {
+        any Journal.save(_, saved) returned true { kept.get(name) == saved }
+      } else {
+        kept.get(name) == (old self).enlargers.get(name)
+      }
+    }
   }
 
   // A change is only put off if the journal fails, or there's no room for a new enlarger.
@@ -67,6 +88,28 @@ fn Controller.answer(edit self, message: Message) -> Reply {
     Journal.is_sound returned true and not Journal.save returned false
   }
 
+  // A timer is told to try later exactly when the journal fails.
+  claim (result.answer is :later)
+    == (Journal.is_sound returned false or Journal.save returned false)
+
+  // Otherwise it's refused just when the rules say so, or there's no room, and nothing is saved.
+  claim if result.answer is not :later {
+    match (old self).enlarger(message.name).decide(message.report) {
+      :stay => result.answer is :order(_)
+      :refuse(reason) => result.answer == :refused(reason)
+      :become(_) => if (old self).has_room_for(message.name) {
+        result.answer is :order(_)
+      } else {
+        result.answer == :refused(:too_many_enlargers)
+      }
+    }
+  }
+
+  claim if result.answer is :refused(_) { Journal.save never called }
+
+  // A timer tells a late refusal by its number, so that's the one that the report quoted.
+  claim if result.answer is not :order(_) { result.sequence == message.report.sequence }
+
   if not Journal.is_sound() { return no_order(message, :later) }
 
   match @enlarger(message.name).decide(message.report) {
@@ -84,9 +127,20 @@ fn Controller.answer(edit self, message: Message) -> Reply {
   Reply { name: message.name, sequence: current.sequence, answer: :order(current.order()) }
 }
 
-fn Controller.enlarger(self, name: Name) -> Enlarger { @enlargers.get(name) else Enlarger() }
+fn Controller.enlarger(self, name: Name) -> Enlarger {
+  claim if @enlargers.get(name) is some(kept) {
+    result == kept
+  } else {
+    result.sequence == 0 and result.phase is :idle
+  }
+
+  @enlargers.get(name) else Enlarger()
+}
 
 fn Controller.has_room_for(self, name: Name) -> Bool {
+  // A full controller still serves the enlargers that it has.
+  claim result == (@enlargers.has(name) or @enlargers.size < 10_000)
+
   @enlargers.has(name) or @enlargers.size < max_enlargers
 }
 
