@@ -1,5 +1,6 @@
 import random
-import ./fake_darkroom { Darkroom, Hazards, Lighting, sheet_times }
+import ./fake_darkroom { Darkroom, Hazards, Sheet, sheets }
+import ./fake_timer { Lighting, Timer }
 
 // A save that fails may leave its record behind, where a restart finds it unless it's cleared
 // first.
@@ -36,27 +37,63 @@ fn FakeJournal.restart(edit self) -> Controller {
 
 const bad_day = Hazards { loss: 25, copying: 25, long_delay: 15, reboot: 4, restart: 5 }
 
-// Judges a sheet only by the light that fell on it.
-fn check_paper(paper: [Lighting]) {
-  var strip = 0
-  for index, lighting in paper {
-    if index > 0 {
-      previous = paper[index - 1]
-      expect lighting.sequence > previous.sequence
-      if lighting.strip != strip {
-        expect previous.ran_full_time
-        strip += 1
-      } else {
-        expect lighting.key == "redo"
-      }
-    }
+fn sheet_of(lighting: Lighting) -> Sheet {
+  sheets.first_where(sheet => sheet.times.size == lighting.strips)
+    else panic("nobody set that sheet")
+}
 
-    expect lighting.strip == strip and lighting.time == sheet_times[strip]
-    expect lighting.key.words().first() is "start" | "press" | "redo"
+fn Lighting.ends_sheet(self) -> Bool { @ran_full_time and @strip == @strips - 1 }
+
+// Returns the key that the printer pressed for this very exposure, when the display asked for it.
+fn Timer.key_for(self, lighting: Lighting) -> Text? {
+  press = try @keys.first_where(press => {
+    press.boot == lighting.boot
+      and press.sequence == lighting.sequence - 1
+      and match press.display {
+        "wait" => press.key == "press"
+        "interrupted" => press.key == "redo"
+        else => press.key == sheet_of(lighting).start_key
+      }
+  })
+
+  press.key
+}
+
+// Judges a printer's sheets only by the light that fell on them, and the keys that were pressed.
+fn check_paper(timer: Timer) {
+  for index, lighting in timer.paper {
+    sheet = sheet_of(lighting)
+    expect lighting.time == sheet.times[lighting.strip]
+    key = timer.key_for(lighting) else panic("nobody pressed a key for order {lighting.sequence}")
+
+    previous = timer.paper.get(index - 1)
+    since = previous?.sequence else 0
+    expect lighting.sequence > since
+    pressed = timer.keys
+      .filter(press => since <= press.sequence < lighting.sequence)
+      .map(press => press.key)
+    is_new_sheet = lighting.strip == 0
+      and key != "press"
+      and pressed.has(sheet.start_key)
+      and ((previous?.ends_sheet() else true) or pressed.has("cancel"))
+    if is_new_sheet { continue }
+
+    // Otherwise it's the next strip of the same sheet, or the same strip again by Redo.
+    before = previous else panic("the first light isn't a first strip")
+    expect lighting.strips == before.strips
+    if lighting.strip == before.strip {
+      expect key == "redo"
+    } else {
+      expect lighting.strip == before.strip + 1 and before.ran_full_time
+    }
   }
 
-  expect strip == sheet_times.size - 1 and paper.last()?.ran_full_time == true
+  for sheet in sheets {
+    expect timer.paper.any(lighting => lighting.ends_sheet() and sheet_of(lighting) == sheet)
+  }
 }
+
+const strips_in_all = sheets.sum(sheet => sheet.times.size)
 
 test "if no timer reboots, each strip is exposed exactly once" (seed: u64)
     with Timers = Darkroom(seed, Hazards { ..bad_day, reboot: 0 }),
@@ -66,21 +103,21 @@ test "if no timer reboots, each strip is exposed exactly once" (seed: u64)
     controller.serve()
   }
 
-  for timer in Timers.timers {
-    check_paper(timer.paper)
-    expect timer.paper.size == sheet_times.size
+  for printer in Timers.printers {
+    check_paper(printer.timer)
+    expect printer.timer.paper.size == strips_in_all
   }
 }
 
 test "whatever fails, no strip is skipped, or exposed again without Redo" (seed: u64)
-    with Timers = Darkroom(seed, bad_day),
+    with Timers = Darkroom(seed, Hazards { ..bad_day, cancel: each(0, 2) }),
       Journal = FakeJournal { rng: random.new(seed), failure_percent: 20 } {
   while not Timers.is_finished() {
     var controller = Journal.restart()
     controller.serve()
   }
 
-  for timer in Timers.timers { check_paper(timer.paper) }
+  for printer in Timers.printers { check_paper(printer.timer) }
 }
 
 test "lamp off comes before the record, and the record before the next exposure" (seed: u64)
@@ -90,7 +127,8 @@ test "lamp off comes before the record, and the record before the next exposure"
     controller.serve()
   }
 
-  expect Journal.save.calls.count(call => call.args.enlarger.phase is :waiting | :finished) == 12
+  expect Journal.save.calls.count(call => call.args.enlarger.phase is :waiting | :finished)
+    == Timers.printers.size * strips_in_all
 
   expect before Journal.save(name, saved) {
     saved.phase is not :waiting | :finished
@@ -102,7 +140,10 @@ test "lamp off comes before the record, and the record before the next exposure"
   expect before Timers.reply(reply) {
     if reply.answer is :order(:expose(strip, _)) and strip.number > 0 {
       any Journal.save(name, saved) returned true {
-        name == reply.name and saved.phase is :waiting and saved.completed == strip.number
+        name == reply.name
+          and saved.phase is :waiting
+          and saved.completed == strip.number
+          and saved.times.size == strip.of
       }
     }
   }

@@ -1,80 +1,22 @@
-// A darkroom for tests: timers that follow README.md's rules and reboot at random, a printer at
-// each, and a network that loses, copies and reorders datagrams. It notes each time that a lamp
-// comes on. test_peers' scripted peers only speak TCP, so this uses just its schedule.
+// A darkroom for tests: timers that reboot at random, a printer at each, and a network that loses,
+// copies and reorders datagrams. test_peers' scripted peers only speak TCP, so this uses just its
+// schedule.
 import random
 import test_peers
+import ./fake_timer { Timer }
 import ./protocol { Reply }
 import ./timers { Timers }
 
 const tick_ms = 250
 const max_run_ms = 3_600_000
 
-// Every printer runs this sheet.
-const start_key = "start 0.8 1/3 4"
-pub const sheet_times = ["0.8", "1.0", "1.3", "1.6"]
+pub data Sheet { start_key: Text, times: List<Text> }
 
-pub data Lighting {
-  sequence: Int,
-  strip: Int,
-  time: Text,
-  key: Text,  // the key that the printer pressed for it, if any
-  ran_full_time: Bool = false,
-}
-
-// All that a timer forgets when it reboots.
-data Memory {
-  latest_order: Int? = none,
-  event: Text = "poll",  // what it repeats until a newer order comes
-  lamp_off_at: Int? = none,
-}
-
-pub data Timer {
-  name: Text,
-  boot: Int = 1,
-  memory: Memory = Memory {},
-  paper: List<Lighting> = [],
-  is_finished: Bool = false,
-}
-
-fn Timer.report(self) -> Text {
-  "{@name} {@boot} {@memory.latest_order else 0} {@memory.event}"
-}
-
-fn number(word: Str) -> Int { word.to_int() else panic("{word} isn't a number") }
-
-fn Timer.hear(edit self, line: Str, now: Int) {
-  words = line.words().list()
-  sequence = number(words[1])
-  if words[2] == "later" { return }
-  expect words[2] != "refused"
-  if @memory.latest_order is some(latest) and sequence <= latest { return }
-
-  key = if @memory.latest_order == sequence - 1 { copy @memory.event } else { "" }
-  expect @memory.lamp_off_at is none
-  @memory = Memory { latest_order: sequence }
-  match words[2..] {
-    ["expose", strip, _, time, boot] => if number(boot) == @boot {
-      @paper.push(Lighting { sequence, strip: number(strip), time, key })
-      @memory.lamp_off_at = now + 100 * number(time.replace(".", ""))
-    }
-    // The printer presses whichever key the display asks for.
-    ["idle"] => @memory.event = start_key
-    ["wait", _, _, _] => @memory.event = "press"
-    ["interrupted", _, _, _] => @memory.event = "redo"
-    ["finished"] => @is_finished = true
-    else => panic("{line} isn't an order")
-  }
-}
-
-fn Timer.run_lamp(edit self, now: Int) {
-  if @memory.lamp_off_at is some(due) and due <= now {
-    @memory.lamp_off_at = none
-    @memory.event = "off"
-    @paper[@paper.size - 1].ran_full_time = true
-  }
-}
-
-type Happening = tick(timer: Size) | to_controller(Text) | to_timer(Text)
+// Every printer runs these in turn, and starts one again after cancelling it.
+pub const sheets = [
+  Sheet { start_key: "start 0.8 1/3 4", times: ["0.8", "1.0", "1.3", "1.6"] },
+  Sheet { start_key: "start 0.5 0.5 2", times: ["0.5", "0.7"] },
+]
 
 // Each is a chance in 100.
 pub data Hazards {
@@ -83,10 +25,44 @@ pub data Hazards {
   long_delay: Int = 0,
   reboot: Int = 0,
   restart: Int = 0,
+  cancel: Int = 0,
 }
 
+pub data Printer {
+  timer: Timer,
+  finished_orders: Set<Int> = Set(),  // one for each sheet that the printer has seen finish
+}
+
+// Returns the key that the printer presses now, if any.
+fn Printer.choose_key(self, hazards: Hazards, edit rng: random.Rng) -> Text? {
+  sheet = try sheets.get(@finished_orders.size)
+  display = @timer.memory.display
+
+  // Once the lamp is out the printer only waits, so that Cancel can't hide a sheet that's stuck.
+  if not @timer.is_lit() and @timer.paper.last() is some(latest) {
+    if latest.boot == @timer.boot and latest.sequence == @timer.sequence() { return none }
+  }
+
+  is_under_way = display is "expose" | "wait" | "interrupted"
+  if is_under_way and rng.below(100) < hazards.cancel { return "cancel" }
+
+  match display {
+    "idle" | "finished" => sheet.start_key
+    "wait" => "press"
+    "interrupted" => "redo"
+    else => none
+  }
+}
+
+fn Printer.act(edit self, hazards: Hazards, edit rng: random.Rng) {
+  if @timer.memory.display == "finished" { @finished_orders.add(@timer.sequence()) }
+  if @choose_key(hazards, edit rng) is some(key) { @timer.press(key) }
+}
+
+type Happening = tick(printer: Size) | to_controller(Text) | to_timer(Text)
+
 pub type Darkroom {
-  pub timers: List<Timer>,
+  pub printers: List<Printer>,
   hazards: Hazards,
   rng: random.Rng,
   schedule: test_peers.Schedule<Happening>,
@@ -94,14 +70,16 @@ pub type Darkroom {
 }
 
 pub fn Darkroom.new(seed: u64, hazards: Hazards) -> Darkroom {
-  timers = ["left", "middle", "right"].map(name => Timer { name })
+  printers = ["left", "middle", "right"].map(name => Printer { timer: Timer { name } })
   var schedule = test_peers.new_schedule<Happening>(0)
-  for timer in 0..timers.size { schedule.push(0, :tick(timer)) }
+  for printer in 0..printers.size { schedule.push(0, :tick(printer)) }
 
-  Darkroom { timers, hazards, rng: random.new(seed), schedule }
+  Darkroom { printers, hazards, rng: random.new(seed), schedule }
 }
 
-pub fn Darkroom.is_finished(self) -> Bool { @timers.all(timer => timer.is_finished) }
+pub fn Darkroom.is_finished(self) -> Bool {
+  @printers.all(printer => printer.finished_orders.size == sheets.size)
+}
 
 fn Darkroom.happens(edit self, percent: Int) -> Bool { @rng.below(100) < percent }
 
@@ -114,13 +92,11 @@ fn Darkroom.transmit(edit self, datagram: Happening) {
 }
 
 fn Darkroom.tick(edit self, index: Size) {
-  if @happens(@hazards.reboot) {
-    @timers[index].boot += 1
-    @timers[index].memory = Memory {}
-  }
-
-  @timers[index].run_lamp(@now)
-  @transmit(:to_controller(@timers[index].report()))
+  if @happens(@hazards.reboot) { @printers[index].timer.reboot() }
+  edit printer = @printers[index]
+  printer.timer.run_lamp(@now)
+  printer.act(@hazards, edit @rng)
+  if printer.timer.report(@now) is some(report) { @transmit(:to_controller(report)) }
   @schedule.push(@now + tick_ms, :tick(index))
 }
 
@@ -129,14 +105,13 @@ pub Darkroom is Timers {
   fn next_report(edit self) -> Timers.next_report {
     while not @is_finished() and not @happens(@hazards.restart) {
       (now, happening) = @schedule.pop_soonest() else panic("the timers always tick")
-      expect now < max_run_ms
+      expect now < max_run_ms  // Otherwise a sheet is stuck.
       @now = now
       match happening {
         :tick(index) => @tick(index)
         :to_controller(line) => return :ok(protocol.parse(line) else panic("{line} isn't a report"))
-        :to_timer(line) => for edit timer in @timers {
-          if line.starts_with("{timer.name} ") { timer.hear(line, now) }
-        }
+        // Every timer hears each reply, as one may that has taken over another's address.
+        :to_timer(line) => for edit printer in @printers { printer.timer.hear(line, now) }
       }
     }
 
