@@ -3,6 +3,8 @@
 - **Does strip n count from 0 or from 1?** From 0 here, so the first strip gets the base time.
 - **What if a timer reboots during a strip?** Nobody can tell how much light the paper got. The sequence stays at that strip, and exposes it again only if the printer presses Redo. An ordinary button press won't do it.
 - **What do the club's timers speak?** The spec gives no protocol, so README.md defines one. The network can copy a command, so rule 4 needs the timers to keep their part of it.
+- **Do the club's timers check a refusal's name and SEQUENCE?** README.md's timer rule 2 now asks for that. One that heeds any refusal can drop its `off`, and leave the sheet at `expose` with the lamp out.
+- **Should a refusal say which key it refuses?** It only quotes the SEQUENCE. So after a wrong key, a late copy of the refusal can seem to refuse the next key under the same order. The printer then has to press it again, or it may take effect after all, even a Start whose dials have since been changed. Ruling that out would change the datagrams, so it's left as it is.
 
 ## Rules that must always hold
 1. Strip n gets the base time × 2^(n × increment), to the nearest tenth of a second, and never less than the strip before it.

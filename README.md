@@ -44,12 +44,12 @@ Each new order has the next sequence number. Strips count from 0.
 
 Two replies aren't orders, and quote the report's own SEQUENCE:
 - `later` means that the controller's disk is failing. The timer goes on repeating its report.
-- `refused REASON` means that nothing was done, and the timer goes back to `poll`. REASON is `bad-settings`, `wrong-key`, `unknown-sequence` or `too-many-enlargers`.
+- `refused REASON` means that the report did nothing. A timer that heeds it, by rule 2, goes back to `poll`. REASON is `bad-settings`, `wrong-key`, `unknown-sequence` or `too-many-enlargers`.
 
 ### What a timer must do
 It needs to remember nothing through a reboot.
-1. Report at once when something happens, and again every half second. Repeat an event until a newer order or a refusal comes, and take no other key meanwhile.
-2. Ignore an order unless it has this timer's name, and a higher number than any that it has heard in this boot.
+1. Report at once when something happens, and again every half second. Repeat an event until it heeds an order or a refusal, and take no other key meanwhile.
+2. Heed a reply only if it has this timer's name. An order also needs a higher number than any order that it has heard in this boot, and a refusal has to quote its current SEQUENCE. Ignore any other, since it may be a late copy.
 3. Light the lamp only for an `expose` that has its current BOOT. For any other BOOT, just quote that order's number in its polls, which tells the controller of the reboot.
 4. Send `off` only after the full time. While the lamp is lit, take no key but Cancel, which puts it out and sends `cancel`.
 

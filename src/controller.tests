@@ -35,7 +35,15 @@ fn FakeJournal.restart(edit self) -> Controller {
   Controller { enlargers: @saved }
 }
 
-const bad_day = Hazards { loss: 25, copying: 25, long_delay: 15, reboot: 4, restart: 5 }
+const bad_day = Hazards {
+  loss: 25,
+  copying: 25,
+  long_delay: 15,
+  reboot: 4,
+  restart: 5,
+  any_key: 30,
+  echo: 50,
+}
 
 fn sheet_of(lighting: Lighting) -> Sheet {
   sheets.first_where(sheet => sheet.times.size == lighting.strips)
@@ -118,6 +126,41 @@ test "whatever fails, no strip is skipped, or exposed again without Redo" (seed:
   }
 
   for printer in Timers.printers { check_paper(printer.timer) }
+}
+
+test "a printer who presses the key that the display asks for is never refused" (seed: u64)
+    with Timers = Darkroom(seed, Hazards { ..bad_day, any_key: 0 }),
+      Journal = FakeJournal { rng: random.new(seed), failure_percent: 20 } {
+  while not Timers.is_finished() {
+    var controller = Journal.restart()
+    controller.serve()
+  }
+
+  expect before Timers.reply(reply) { reply.answer is not :refused(_) }
+  for printer in Timers.printers { check_paper(printer.timer) }
+}
+
+// Delivers the timer's next report, and the reply to it, which it returns.
+fn Controller.exchange(edit self, edit timer: Timer, now: Int) -> Text {
+  report = timer.report(now) else panic("no report is due")
+  reply = protocol.format(@answer(protocol.parse(report) else panic("{report} isn't a report")))
+  timer.hear(reply, now)
+  reply
+}
+
+test "a late refusal, or another timer's, doesn't make a timer drop its off"
+    with Journal = FakeJournal {} {
+  var controller = Controller {}, timer = Timer { name: "left" }
+  timer.press("redo")
+  old_refusal = controller.exchange(edit timer, 0)
+  expect old_refusal == "left 0 refused wrong-key\n"
+  timer.press("start 1 1 2")
+  expect controller.exchange(edit timer, 0) == "left 1 expose 0 2 1.0 1\n"
+
+  timer.run_lamp(1000)
+  expect timer.report(1000) == "left 1 1 off"  // This one is lost.
+  timer.hear(each(old_refusal[..], "right 1 refused wrong-key\n"), 1200)
+  expect controller.exchange(edit timer, 1500) == "left 2 wait 1 2 2.0\n"
 }
 
 test "lamp off comes before the record, and the record before the next exposure" (seed: u64)

@@ -26,6 +26,8 @@ pub data Hazards {
   reboot: Int = 0,
   restart: Int = 0,
   cancel: Int = 0,
+  any_key: Int = 0,  // The printer presses a key without looking at the display.
+  echo: Int = 0,     // A datagram from any time in the past arrives again.
 }
 
 pub data Printer {
@@ -36,17 +38,18 @@ pub data Printer {
 // Returns the key that the printer presses now, if any.
 fn Printer.choose_key(self, hazards: Hazards, edit rng: random.Rng) -> Text? {
   sheet = try sheets.get(@finished_orders.size)
-  display = @timer.memory.display
 
   // Once the lamp is out the printer only waits, so that Cancel can't hide a sheet that's stuck.
   if not @timer.is_lit() and @timer.paper.last() is some(latest) {
     if latest.boot == @timer.boot and latest.sequence == @timer.sequence() { return none }
   }
 
-  is_under_way = display is "expose" | "wait" | "interrupted"
-  if is_under_way and rng.below(100) < hazards.cancel { return "cancel" }
+  if rng.below(100) < hazards.cancel { return "cancel" }
+  if rng.below(100) < hazards.any_key {
+    return rng.choice(["press", "redo", "start 0 1 2", sheet.start_key[..]])
+  }
 
-  match display {
+  match @timer.memory.display {
     "idle" | "finished" => sheet.start_key
     "wait" => "press"
     "interrupted" => "redo"
@@ -66,6 +69,9 @@ pub type Darkroom {
   hazards: Hazards,
   rng: random.Rng,
   schedule: test_peers.Schedule<Happening>,
+
+  // What may be echoed. A datagram that was lost stays lost, or an echo could free a stuck sheet.
+  carried: List<Happening> = [],
   now: Int = 0,
 }
 
@@ -84,10 +90,17 @@ pub fn Darkroom.is_finished(self) -> Bool {
 fn Darkroom.happens(edit self, percent: Int) -> Bool { @rng.below(100) < percent }
 
 fn Darkroom.transmit(edit self, datagram: Happening) {
-  copies = if @happens(@hazards.loss) { 0 } else if @happens(@hazards.copying) { 2 } else { 1 }
+  if @happens(@hazards.loss) { return }
+
+  copies = if @happens(@hazards.copying) { 2 } else { 1 }
   for _ in 0..copies {
     delay = @rng.below(if @happens(@hazards.long_delay) { 5000 } else { 20 })
     @schedule.push(@now + delay, datagram)
+  }
+
+  @carried.push_unique(datagram)
+  if @happens(@hazards.echo) {
+    @schedule.push(@now + @rng.below(tick_ms), @carried[@rng.below(@carried.size)])
   }
 }
 

@@ -75,13 +75,14 @@ pub fn Timer.run_lamp(edit self, now: Int) {
 
 fn number(word: Str) -> Int { word.to_int() else panic("{word} isn't a number") }
 
+// Rule 2 says which replies are heeded.
 pub fn Timer.hear(edit self, line: Str, now: Int) {
   words = line.words().list()
   if words[0] != @name { return }
   sequence = number(words[1])
   match words[2..] {
     ["later"] => {}
-    ["refused", _] => panic("{line} refuses a fair report")
+    ["refused", _] => if sequence == @sequence() { @memory.event = "poll" }
     else => if sequence > (@memory.latest_order else -1) { @obey(sequence, words[2..], now) }
   }
 }
