@@ -75,3 +75,61 @@ test "the journal is in doubt until a record that failed has been removed" {
   Disk.kill_process()
   expect load().get("left")?.completed == if is_repaired { 0 } else { 1 }
 }
+
+type Bench = left | right
+type Countdown = Int where 0 <= it <= 6
+
+type Step =
+  | advance(Bench)
+  | break_disk(after: Countdown, times: Countdown)
+  | mend_disk
+  | kill
+  | cut_power(seed: u8)
+
+type Steps = List<Step> where it.size <= 40
+
+fn Enlarger.advanced(self) -> Enlarger {
+  match @phase {
+    :idle => started()
+    :waiting => @after(7, :press)
+    else => @after(7, :lamp_off)
+  }
+}
+
+// This checks the promises of the Journal port, on which the controller's claims rest. The log is
+// compacted every few saves, so the faults land there too.
+test "a restart finds what was saved, and nothing more if the journal was sound" (steps: Steps) {
+  var enlargers = Map<Name, Enlarger>()
+  var journal = open("data", edit enlargers)
+  journal.log.set_checkpoint_size(500)
+  var stray: (Name, Enlarger)? = none
+  for step in steps + [:cut_power(0)] {
+    match step {
+      :advance(bench) => if journal.is_sound() {
+        stray = none
+        next = (enlargers.get(bench.name) else Enlarger()).advanced()
+        if journal.save(bench.name, next) {
+          enlargers[bench.name] = next
+          journal.compact(enlargers)
+        } else if not journal.is_sound() {
+          stray = (bench.name, next)
+        }
+      }
+      :break_disk(after, times) => Disk.failing_changes = [after] + List.filled(times, 0)
+      :mend_disk => Disk.failing_changes = []
+      :kill | :cut_power(_) => {
+        wal.ended(journal.log)
+        if step is :cut_power(seed) { Disk.restart(seed) } else { Disk.kill_process() }
+        Disk.failing_changes = []
+        var loaded = Map<Name, Enlarger>()
+        journal = open("data", edit loaded)
+        journal.log.set_checkpoint_size(500)
+        if stray.take() is some((name, next)) and loaded.get(name) == next {
+          enlargers[name] = next
+        }
+
+        expect loaded == enlargers
+      }
+    }
+  }
+}
