@@ -1,7 +1,7 @@
 // These tests run the real main on a simulated network, disk and clock.
 import server/scenarios {
-  DiskFault, becomes_true, checkpoint, kill, power_loss, run_command, send_sigterm, set_disk_fault,
-  start, udp_connect_to, write_bytes,
+  DiskFault, becomes_true, checkpoint, day, kill, power_loss, read_file_bytes, run_command,
+  send_sigterm, set_disk_fault, start, udp_connect_to, wait, write_bytes, write_file,
 }
 
 with scenarios
@@ -113,6 +113,23 @@ test "enlargers that start at the same time each get their own sheet" {
   })
 }
 
+test "names that differ in case are different enlargers" {
+  with_server(() => {
+    _ = send("left 7 0 start 8 1 2")
+    expect send("Left 7 0 poll") == "Left 0 idle"
+  })
+}
+
+test "a sheet waits a year for its next strip, and for a timer at a new address" {
+  with_server(() => {
+    _ = send("left 7 0 start 8 1 2")
+    _ = send("left 7 1 off")
+    wait(day * 365)
+    udp_connect_to("new address", 8090)
+    expect write_bytes("new address", "left 8 2 press", 1s).bytes() == "left 3 expose 1 2 16.0 8\n"
+  })
+}
+
 // A sheet of two strips, as each report and the order that it gets.
 const sheet = [
   ("left 7 0 start 8 1 2", "left 1 expose 0 2 8.0 7"),
@@ -209,5 +226,32 @@ test "whatever fails, an order that a timer has heard is never taken back" {
 test "a second server can't use the same data" {
   with_server(() => {
     expect run_command("--listen 127.0.0.1:8091 --data data").exit_code == 3
+  })
+}
+
+test "a bad option, damaged data and a port that's taken each have their exit code" {
+  with_server(() => {
+    expect run_command("--listen nowhere --data other").exit_code == 2
+    expect run_command("--listen 127.0.0.1:8090 --data other").exit_code == 1
+
+    for (report, _) in sheet { _ = send(report) }
+
+    send_sigterm()
+    for path in ["data/enlargers.0", "data/enlargers.1"] {
+      if read_file_bytes(path) is some(saved) { write_file(path, saved.map(byte => ~byte)) }
+    }
+
+    expect run_command("--listen 127.0.0.1:8090 --data data").exit_code == 4
+  })
+}
+
+test "a broken socket ends the server with code 1" {
+  with_server(() => {
+    since = checkpoint()
+    Udp.receive.answer_next(:closed)
+    kill()
+    start([])
+    wait(1s)
+    expect since.exit_codes().last() == 1 and since.was_logged("the UDP socket failed")
   })
 }

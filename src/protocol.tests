@@ -15,6 +15,12 @@ test "an increment is a fraction or a decimal" {
   expect event_of("start 86400.0 20 1") == :start(plan(864_000, 20_000, 1000, 1))
 }
 
+test "an increment may have a denominator of 1,000, and be 20 stops" {
+  expect event_of("start 8 1/1000 5") == :start(plan(80, 1, 1000, 5))
+  expect event_of("start 8 60/3 1") == :start(plan(80, 60, 3, 1))
+  expect event_of("start 8 {each("61/3", "20.001")} 1") == :start(none)
+}
+
 test "settings that are out of range are never rounded or guessed at" {
   base = each("0", "-8", "8.25", "86400.1", "99999999999999999999", "long")
   expect event_of("start {base} 1/3 5") == :start(none)
@@ -38,4 +44,14 @@ test "anything else isn't a report" {
 
 test "a reply is never taken for a report" (sequence: Size, answer: Answer) {
   expect parse(format(Reply { name: "7", sequence, answer })) is none
+}
+
+// A slip here would light the lamp for a time other than the one that was proved.
+test "a time keeps its tenths on the way in and on the way out" (time: Tenths, boot: u64) {
+  seconds = "{time / 10}.{time % 10}"
+  expect event_of("start {seconds} 1/3 5") == :start(plan(time, 1, 3, 5))
+
+  order = Order.expose(Strip { number: 2, of: 5, time }, boot)
+  expect format(Reply { name: "left", sequence: 3, answer: :order(order) })
+    == "left 3 expose 2 5 {seconds} {boot}\n"
 }
