@@ -45,6 +45,28 @@ test "compacting keeps every enlarger, and drops the old records" {
   expect loaded.size == 2 and loaded == enlargers
 }
 
+// Even one with no sheet has to be kept, or its sequence numbers would start again.
+test "compacting keeps an enlarger in any phase" {
+  kept = each(
+    started().after(7, :cancel),
+    started().after(7, :lamp_off),
+    started().after(8, :poll),
+    started(strips: 1).after(7, :lamp_off),
+  )
+
+  var enlargers = Map<Name, Enlarger>()
+  var journal = open("data", edit enlargers)
+  journal.log.set_checkpoint_size(1000)
+  for (name, enlarger) in [("left", kept)] + List.filled(20, ("right", started())) {
+    expect journal.save(name, enlarger)
+    enlargers[name] = enlarger
+    journal.compact(enlargers)
+  }
+
+  wal.ended(journal.log)
+  expect load().get("left") == kept
+}
+
 test "a record that can't be read stops the server from starting" {
   var log = wal.open_blocking("data", "enlargers", _ => true)
   log.append("not a record")
