@@ -138,6 +138,9 @@ pub fn Enlarger.decide(self, report: Report) -> Decision {
     result is :become(next) and next.phase is :idle
   }
 
+  // With no sheet under way, only Start makes a new order.
+  claim if result is :become(_) and not is_under_way { report.event is :start(_) and is_right_key }
+
   // Only a key or a number that was never sent is refused, and the reason that's given is true.
   claim (result is :refuse(:unknown_sequence)) == (report.sequence > @sequence)
   claim if result is :refuse(reason) and report.sequence <= @sequence {
