@@ -54,13 +54,24 @@ It needs to remember nothing through a reboot.
 4. Send `off` only after the full time. While the lamp is lit, take no key but Cancel, which puts it out and sends `cancel`.
 
 ## What's proved
+These hold for any report, from when its datagram has been read until the reply is put into words.
 - A strip's time is exactly base × 2^(n × increment), to the nearest tenth, and is never shorter than the one before.
 - A strip is completed exactly when the boot that was told to expose it reports the lamp off for that exposure, unless the printer has chosen Redo or Cancel since, or the disk fails. No other report moves a sheet's place.
-- An order to expose is for the first strip that isn't complete, and for that strip's time. Only the right key, in answer to the standing order, makes a new one. For an interrupted strip, that key is Redo.
+- An order to expose, to wait or to choose after an interruption is for the first strip that isn't complete, and for that strip's time. Only the right key, in answer to the standing order, makes a new order to expose. For an interrupted strip, that key is Redo.
+- Cancel, in answer to the standing order, always gives up a sheet that's under way, unless the disk fails. Nothing else gives one up. If another boot answers an order to expose in any other way, the strip is interrupted.
 - Each new order has the next sequence number, and a report that has been acted on does nothing if it comes again.
-- An enlarger changes, and its timer hears of that, only after the journal has said that the change is saved. No report changes another enlarger.
+- A key that answers the standing order gets a new order, a refusal or `later`. A refusal changes nothing, and quotes the report's own SEQUENCE. `poll` and `off` are only refused for a number that the controller hasn't reached.
+- An enlarger changes, and its timer hears of that, only after the write-ahead log has said that the change is saved. No report changes another enlarger.
+- No order is given while the log says that it's in doubt about what a restart would find. The reply is `later` exactly when the log is in doubt, or fails to save.
+- The controller only stops reading reports for a shutdown, or because its own socket has closed or failed. A timer that has gone away doesn't stop it.
+
+The proofs take the word of the log, which is Stet's server/wal, and of the socket. They don't say that a reply is sent, or how soon.
+
+## What's checked as it runs
+- A record that's loaded has to be an enlarger whose place is within its sheet. Otherwise the server doesn't start.
+- The server would end if an enlarger reached 2^56 orders, sooner than use a number twice.
 
 ## What's only tested
-- That a restart loads what was saved, and so resumes at the right strip. Simulations kill the server, cut its power and break its disk.
-- That the paper gets each strip once, in order. The tests run timers that keep the four rules above, on a network that loses, copies and reorders datagrams. The club's own timers have to keep those rules too, since the controller can't stop the network from copying an order.
-- Reading and writing the datagrams, and the limits on sizes.
+- That a restart loads what was saved, and so resumes at the right strip, and that compacting the log keeps every enlarger. Simulations kill the server, cut its power and break its disk.
+- That the four rules above are enough: the paper gets each strip once and in order, unless the printer chooses Redo, and no sheet gets stuck. The tests' timers keep just those rules, and reboot. Their printers cancel, press wrong keys and run a second sheet. The network loses, copies and reorders datagrams, brings back old ones, and gives each timer the others' replies. The club's own timers have to keep those rules too, since the controller can't stop the network from copying a reply.
+- Reading and writing the datagrams, that each reply goes to the report's sender, the limits on sizes, and the exit codes.
