@@ -140,6 +140,40 @@ test "a printer who presses the key that the display asks for is never refused" 
   for printer in Timers.printers { check_paper(printer.timer) }
 }
 
+fn Timer.has_given_up(self, message: Message) -> Bool {
+  @given_up.any(press => {
+    sent = protocol.parse("{@name} {press.boot} {press.sequence} {press.key}")
+    sent?.name == message.name and sent?.report == message.report
+  })
+}
+
+// The printer takes it that the key did nothing, and goes on to other keys or opens the easel.
+test "a key that a timer has given up never takes effect, before or afterward" (seed: u64)
+    with Timers = Darkroom(seed, Hazards { ..bad_day, cancel: each(0, 2) }),
+      Journal = FakeJournal { rng: random.new(seed), failure_percent: 20 } {
+  while not Timers.is_finished() {
+    var controller = Journal.restart()
+    controller.serve()
+  }
+
+  timers = Timers.printers.map(printer => printer.timer)
+  expect before Journal.save(_, _) {
+    last Timers.next_report returned :ok(message)
+      and not timers.any(timer => timer.has_given_up(message))
+  }
+}
+
+test "a timer never shows an order that had been replaced before it started" (seed: u64)
+    with Timers = Darkroom(seed, Hazards { ..bad_day, cancel: each(0, 2) }),
+      Journal = FakeJournal { rng: random.new(seed), failure_percent: 20 } {
+  while not Timers.is_finished() {
+    var controller = Journal.restart()
+    controller.serve()
+  }
+
+  for printer in Timers.printers { expect printer.outdated_orders.is_empty() }
+}
+
 fn Timer.due_report(edit self, now: Int) -> Text { @report(now) else panic("no report is due") }
 
 fn Controller.reply_to(edit self, report: Str) -> Text {

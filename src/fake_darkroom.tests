@@ -33,6 +33,21 @@ pub data Hazards {
 pub data Printer {
   timer: Timer,
   finished_orders: Set<Int> = Set(),  // one for each sheet that the printer has seen finish
+  newest_order: Int = 0,              // the highest number that the controller has sent
+  order_at_boot: Int = 0,             // what that was when the timer last started
+  outdated_orders: Set<Int> = Set(),  // Each was shown, though replaced before the timer started.
+}
+
+fn Printer.reboot_timer(edit self) {
+  @timer.reboot()
+  @order_at_boot = @newest_order
+}
+
+fn Printer.deliver(edit self, line: Str, now: Int) {
+  @timer.hear(line, now)
+  if @timer.memory.latest_order is some(shown) and shown < @order_at_boot {
+    @outdated_orders.add(shown)
+  }
 }
 
 // Returns the key that the printer presses now, if any.
@@ -105,7 +120,7 @@ fn Darkroom.transmit(edit self, datagram: Happening) {
 }
 
 fn Darkroom.tick(edit self, index: Size) {
-  if @happens(@hazards.reboot) { @printers[index].timer.reboot() }
+  if @happens(@hazards.reboot) { @printers[index].reboot_timer() }
   edit printer = @printers[index]
   printer.timer.run_lamp(@now)
   printer.act(@hazards, edit @rng)
@@ -124,7 +139,7 @@ pub Darkroom is Timers {
         :tick(index) => @tick(index)
         :to_controller(line) => return :ok(protocol.parse(line) else panic("{line} isn't a report"))
         // Every timer hears each reply, as one may that has taken over another's address.
-        :to_timer(line) => for edit printer in @printers { printer.timer.hear(line, now) }
+        :to_timer(line) => for edit printer in @printers { printer.deliver(line, now) }
       }
     }
 
@@ -132,6 +147,12 @@ pub Darkroom is Timers {
   }
 
   fn reply(edit self, reply: Reply) -> Timers.reply {
+    for edit printer in @printers {
+      if printer.timer.name == reply.name and reply.answer is :order(_) {
+        printer.newest_order = reply.sequence
+      }
+    }
+
     @transmit(:to_timer(protocol.format(reply)))
     :ok
   }

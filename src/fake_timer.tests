@@ -33,12 +33,15 @@ pub data Timer {
   boot: Int = 1,
   memory: Memory = Memory {},
   keys: List<KeyPress> = [],
+  given_up: List<KeyPress> = [],  // It stopped repeating these, though no newer order had come.
   paper: List<Lighting> = [],
 }
 
 pub fn Timer.sequence(self) -> Int { @memory.latest_order else 0 }
 
 pub fn Timer.is_lit(self) -> Bool { @memory.lamp_off_at is not none }
+
+fn Timer.is_repeating_key(self) -> Bool { @memory.event is not "poll" | "off" }
 
 pub fn Timer.reboot(edit self) {
   @boot += 1
@@ -80,10 +83,16 @@ pub fn Timer.hear(edit self, line: Str, now: Int) {
   words = line.words().list()
   if words[0] != @name { return }
   sequence = number(words[1])
+  was_repeating_key = @is_repeating_key()
+  quoted = @sequence()
   match words[2..] {
     ["later"] => {}
     ["refused", _] => if sequence == @sequence() { @memory.event = "poll" }
     else => if sequence > (@memory.latest_order else -1) { @obey(sequence, words[2..], now) }
+  }
+
+  if was_repeating_key and not @is_repeating_key() and @sequence() == quoted {
+    @given_up.push(@keys[@keys.size - 1])
   }
 }
 
