@@ -4,7 +4,7 @@
 - **What if a timer reboots during a strip?** Nobody can tell how much light the paper got. The sequence stays at that strip, and exposes it again only if the printer presses Redo. An ordinary button press won't do it.
 - **What do the club's timers speak?** The spec gives no protocol, so README.md defines one. The network can copy a command, so rule 4 needs the timers to keep their part of it.
 - **Do the club's timers check a refusal's name and SEQUENCE?** README.md's timer rule 2 now asks for that. One that heeds any refusal can drop its `off`, and leave the sheet at `expose` with the lamp out.
-- **Should a refusal say which key it refuses?** It only quotes the SEQUENCE. So after a wrong key, a late copy of the refusal can seem to refuse the next key under the same order. The printer then has to press it again, or it may take effect after all, even a Start whose dials have since been changed. Ruling that out would change the datagrams, so it's left as it is.
+- **Should a report without a tag be ignored?** It's served, so that timers that don't keep README.md's timer rule 5 still work. But such a timer can take a late reply for the answer to its latest key. That key may then take effect though it seemed refused: a Start whose dials have since been changed, or a press that lights the lamp after Cancel. After a reboot, it can also show an old order until the controller answers.
 
 ## Rules that must always hold
 1. Strip n gets the base time × 2^(n × increment), to the nearest tenth of a second, and never less than the strip before it.
@@ -12,6 +12,7 @@
 3. After any restart, my sheet goes on at the first strip that isn't recorded complete, never earlier or later.
 4. A repeated command with the same sequence number never exposes my paper twice.
 5. The lamp never comes on unless I've pressed a key for that very exposure.
+6. A key that my timer shows as refused never takes effect, provided that the timer tags its reports.
 
 ## Other rules
 - Each strip gets its whole time by itself. The times aren't additions to what earlier strips gave.

@@ -18,10 +18,11 @@ You can play a timer from bash. This starts three strips from 8 seconds, a third
 ## The protocol
 Each datagram is one line of at most 512 bytes. The printer's dials and keys are on the timer. A timer sends a *report*, and the controller replies with that enlarger's standing *order*. A datagram that isn't a report gets no reply.
 
-### Reports: `NAME BOOT SEQUENCE EVENT`
+### Reports: `NAME BOOT SEQUENCE EVENT #TAG`
 - NAME is the enlarger's own, of up to 32 letters, digits, `-` and `_`.
 - BOOT is a number under 2^64 that the timer picks each time it starts, and has never used before.
 - SEQUENCE is the number of the newest order that it has heard in this boot, or 0 if there's none.
+- TAG is a number under 2^64 that the reply repeats. If a report leaves out `#TAG`, as those above do, so does its reply.
 
 | Event | It means |
 |-|-|
@@ -32,7 +33,7 @@ Each datagram is one line of at most 512 bytes. The printer's dials and keys are
 | `redo` | Expose the interrupted strip again, for its whole time. |
 | `cancel` | Give up this sheet. |
 
-### Replies: `NAME SEQUENCE ORDER`
+### Replies: `NAME SEQUENCE ORDER #TAG`
 Each new order has the next sequence number. Strips count from 0.
 
 | Order | It means |
@@ -44,7 +45,7 @@ Each new order has the next sequence number. Strips count from 0.
 
 Two replies aren't orders, and quote the report's own SEQUENCE:
 - `later` means that the controller's disk is failing. The timer goes on repeating its report.
-- `refused REASON` means that the report did nothing. A timer that heeds it, by rule 2, goes back to `poll`. REASON is `bad-settings`, `wrong-key`, `unknown-sequence` or `too-many-enlargers`.
+- `refused REASON` means that the report did nothing. A timer that heeds it, by rules 2 and 5, goes back to `poll`. REASON is `bad-settings`, `wrong-key`, `unknown-sequence` or `too-many-enlargers`.
 
 ### What a timer must do
 It needs to remember nothing through a reboot.
@@ -52,6 +53,7 @@ It needs to remember nothing through a reboot.
 2. Heed a reply only if it has this timer's name. An order also needs a higher number than any order that it has heard in this boot, and a refusal has to quote its current SEQUENCE. Ignore any other, since it may be a late copy.
 3. Light the lamp only for an `expose` that has its current BOOT. For any other BOOT, just quote that order's number in its polls, which tells the controller of the reboot.
 4. Send `off` only after the full time. While the lamp is lit, take no key but Cancel, which puts it out and sends `cancel`.
+5. Pick a TAG that it has never used before when it starts, and another for each key that it takes. Put the latest in every report, and ignore a reply that doesn't have it.
 
 ## What's proved
 These hold for any report, from when its datagram has been read until the reply is put into words.
@@ -61,6 +63,7 @@ These hold for any report, from when its datagram has been read until the reply 
 - Cancel, in answer to the standing order, always gives up a sheet that's under way, unless the disk fails. Nothing else gives one up. If another boot answers an order to expose in any other way, the strip is interrupted.
 - Each new order has the next sequence number, and a report that has been acted on does nothing if it comes again.
 - A key that answers the standing order gets a new order, a refusal or `later`. A refusal changes nothing, and quotes the report's own SEQUENCE. `poll` and `off` are only refused for a number that the controller hasn't reached.
+- Every reply has its report's TAG.
 - An enlarger changes, and its timer hears of that, only after the write-ahead log has said that the change is saved. No report changes another enlarger.
 - No order is given while the log says that it's in doubt about what a restart would find. The reply is `later` exactly when the log is in doubt, or fails to save.
 - The controller only stops reading reports for a shutdown, or because its own socket has closed or failed. A timer that has gone away doesn't stop it.
@@ -73,5 +76,5 @@ The proofs take the word of the log, which is Stet's server/wal, and of the sock
 
 ## What's only tested
 - That a restart loads what was saved, and so resumes at the right strip, and that compacting the log keeps every enlarger. Simulations kill the server, cut its power and break its disk.
-- That the four rules above are enough: the paper gets each strip once and in order, unless the printer chooses Redo, and no sheet gets stuck. The tests' timers keep just those rules, and reboot. Their printers cancel, press wrong keys and run a second sheet. The network loses, copies and reorders datagrams, brings back old ones, and gives each timer the others' replies. The club's own timers have to keep those rules too, since the controller can't stop the network from copying a reply.
+- That the timers' rules are enough. With the first four, the paper gets each strip once and in order, unless the printer chooses Redo, and no sheet gets stuck. With the fifth too, a key that a timer has given up never takes effect, and a timer never shows an order that had been replaced before it started. The tests' timers keep just those rules, and reboot. Their printers cancel, press wrong keys and run a second sheet. The network loses, copies and reorders datagrams, brings back old ones, and gives each timer the others' replies. The club's own timers have to keep those rules too, since the controller can't stop the network from copying a reply.
 - Reading and writing the datagrams, that each reply goes to the report's sender, the limits on sizes, and the exit codes.

@@ -110,6 +110,9 @@ fn Controller.answer(edit self, message: Message) -> Reply {
   // A timer tells a late refusal by its number, so that's the one that the report quoted.
   claim if result.answer is not :order(_) { result.sequence == message.report.sequence }
 
+  // Every reply has its report's tag, so a timer can tell which key it answers.
+  claim result.tag == message.tag
+
   if not Journal.is_sound() { return no_order(message, :later) }
 
   match @enlarger(message.name).decide(message.report) {
@@ -124,7 +127,12 @@ fn Controller.answer(edit self, message: Message) -> Reply {
   }
 
   current = @enlarger(message.name)
-  Reply { name: message.name, sequence: current.sequence, answer: :order(current.order()) }
+  Reply {
+    name: message.name,
+    sequence: current.sequence,
+    answer: :order(current.order()),
+    tag: message.tag,
+  }
 }
 
 fn Controller.enlarger(self, name: Name) -> Enlarger {
@@ -145,5 +153,5 @@ fn Controller.has_room_for(self, name: Name) -> Bool {
 }
 
 fn no_order(message: Message, answer: Answer) -> Reply {
-  Reply { name: message.name, sequence: message.report.sequence, answer }
+  Reply { name: message.name, sequence: message.report.sequence, answer, tag: message.tag }
 }

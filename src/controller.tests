@@ -104,7 +104,7 @@ fn check_paper(timer: Timer) {
 const strips_in_all = sheets.sum(sheet => sheet.times.size)
 
 test "if no timer reboots, each strip is exposed exactly once" (seed: u64)
-    with Timers = Darkroom(seed, Hazards { ..bad_day, reboot: 0 }),
+    with Timers = Darkroom(seed, Hazards { ..bad_day, reboot: 0 }, uses_tags: each(true, false)),
       Journal = FakeJournal { rng: random.new(seed), failure_percent: 20 } {
   while not Timers.is_finished() {
     var controller = Journal.restart()
@@ -118,7 +118,8 @@ test "if no timer reboots, each strip is exposed exactly once" (seed: u64)
 }
 
 test "whatever fails, no strip is skipped, or exposed again without Redo" (seed: u64)
-    with Timers = Darkroom(seed, Hazards { ..bad_day, cancel: each(0, 2) }),
+    with Timers =
+        Darkroom(seed, Hazards { ..bad_day, cancel: each(0, 2) }, uses_tags: each(true, false)),
       Journal = FakeJournal { rng: random.new(seed), failure_percent: 20 } {
   while not Timers.is_finished() {
     var controller = Journal.restart()
@@ -129,7 +130,7 @@ test "whatever fails, no strip is skipped, or exposed again without Redo" (seed:
 }
 
 test "a printer who presses the key that the display asks for is never refused" (seed: u64)
-    with Timers = Darkroom(seed, Hazards { ..bad_day, any_key: 0 }),
+    with Timers = Darkroom(seed, Hazards { ..bad_day, any_key: 0 }, uses_tags: each(true, false)),
       Journal = FakeJournal { rng: random.new(seed), failure_percent: 20 } {
   while not Timers.is_finished() {
     var controller = Journal.restart()
@@ -189,7 +190,7 @@ fn Controller.exchange(edit self, edit timer: Timer, now: Int) -> Text {
 
 test "a late refusal, or another timer's, doesn't make a timer drop its off"
     with Journal = FakeJournal {} {
-  var controller = Controller {}, timer = Timer { name: "left" }
+  var controller = Controller {}, timer = Timer { name: "left", uses_tags: false }
   timer.press("redo")
   old_refusal = controller.exchange(edit timer, 0)
   expect old_refusal == "left 0 refused wrong-key\n"
@@ -257,7 +258,7 @@ test "a late order can't ask for the paper to be moved when its strip was interr
 }
 
 test "lamp off comes before the record, and the record before the next exposure" (seed: u64)
-    with Timers = Darkroom(seed, bad_day), Journal = FakeJournal {} {
+    with Timers = Darkroom(seed, bad_day, uses_tags: each(true, false)), Journal = FakeJournal {} {
   while not Timers.is_finished() {
     var controller = Journal.restart()
     controller.serve()

@@ -90,8 +90,8 @@ pub type Darkroom {
   now: Int = 0,
 }
 
-pub fn Darkroom.new(seed: u64, hazards: Hazards) -> Darkroom {
-  printers = ["left", "middle", "right"].map(name => Printer { timer: Timer { name } })
+pub fn Darkroom.new(seed: u64, hazards: Hazards, uses_tags: Bool = true) -> Darkroom {
+  printers = ["left", "middle", "right"].map(name => Printer { timer: Timer { name, uses_tags } })
   var schedule = test_peers.new_schedule<Happening>(0)
   for printer in 0..printers.size { schedule.push(0, :tick(printer)) }
 

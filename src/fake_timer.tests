@@ -1,4 +1,4 @@
-// A timer for tests, which does what README.md's four rules say and nothing more. It also notes
+// A timer for tests, which does what README.md's five rules say and nothing more. It also notes
 // each key that it takes and each time that its lamp comes on, for a test to judge.
 
 const repeat_ms = 500
@@ -30,6 +30,7 @@ pub data Memory {
 
 pub data Timer {
   name: Text,
+  uses_tags: Bool = true,  // Without them, it keeps just the first four rules.
   boot: Int = 1,
   memory: Memory = Memory {},
   keys: List<KeyPress> = [],
@@ -48,11 +49,17 @@ pub fn Timer.reboot(edit self) {
   @memory = Memory {}
 }
 
+// How its reports end, and the replies that it heeds (rule 5). The sum goes up with each boot and
+// each key.
+fn Timer.ending(self) -> Text {
+  if @uses_tags { " #{@boot + @keys.size}" } else { "" }
+}
+
 // Returns the report that's due, if there is one (rule 1).
 pub fn Timer.report(edit self, now: Int) -> Text? {
   if now < @memory.next_report_at { return none }
   @memory.next_report_at = now + repeat_ms
-  "{@name} {@boot} {@sequence()} {@memory.event}"
+  "{@name} {@boot} {@sequence()} {@memory.event}{@ending()}"
 }
 
 fn Timer.begin_repeating(edit self, event: Str) {
@@ -78,9 +85,10 @@ pub fn Timer.run_lamp(edit self, now: Int) {
 
 fn number(word: Str) -> Int { word.to_int() else panic("{word} isn't a number") }
 
-// Rule 2 says which replies are heeded.
+// Rules 2 and 5 say which replies are heeded.
 pub fn Timer.hear(edit self, line: Str, now: Int) {
-  words = line.words().list()
+  reply = line.strip_suffix("{@ending()}\n") else return
+  words = reply.words().list()
   if words[0] != @name { return }
   sequence = number(words[1])
   was_repeating_key = @is_repeating_key()

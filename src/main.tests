@@ -103,6 +103,19 @@ test "a refusal says why, and changes nothing" {
   })
 }
 
+test "every kind of reply ends with its own report's tag" {
+  with_server(() => {
+    expect send("left 7 0 poll #0") == "left 0 idle #0"
+    expect send("left 7 0 redo #41") == "left 0 refused wrong-key #41"
+    set_disk_fault(:full)
+    expect send("left 7 0 start 8 1 2 #42") == "left 0 later #42"
+    set_disk_fault(:ok)
+    expect send("left 7 0 start 8 1 2 #42") == "left 1 expose 0 2 8.0 7 #42"
+    expect send("left 7 0 redo #41") == "left 1 expose 0 2 8.0 7 #41"
+    expect send("left 7 1 poll") == "left 1 expose 0 2 8.0 7"
+  })
+}
+
 test "enlargers that start at the same time each get their own sheet" {
   with_server(() => {
     orders = simulate(only: [], () => tasks.map_index(3, i => send("e{i} 7 0 start {i + 1} 1 2")))

@@ -9,20 +9,25 @@ pub type Name = Text where 1 <= it.size <= max_name_size and it.bytes.all(c => i
 
 fn is_name_byte(c: u8) -> Bool { c is 'a'..='z' | 'A'..='Z' | '0'..='9' | '-' | '_' }
 
-pub data Message { name: Name, report: Report }
+// A number that a timer adds to its reports and gets back, to tell their replies from late ones.
+pub type Tag = u64
+
+pub data Message { name: Name, report: Report, tag: Tag? }
 
 // `later` says that the disk is failing, so the timer should go on repeating its report.
 pub type Answer = order(Order) | refused(Refusal) | later
 
 // `sequence` is the order's number. For any other answer, it's the number that the report quoted.
-pub data Reply { name: Name, sequence: Size, answer: Answer }
+pub data Reply { name: Name, sequence: Size, answer: Answer, tag: Tag? }
 
 type Seconds = Decimal(1)
 type Stops = Decimal(3)
 
 // Returns none if the datagram isn't a timer's report.
 pub fn parse(datagram: [u8]) -> Message? {
-  words = (try datagram.utf8()).words().list()
+  var words = (try datagram.utf8()).words().list()
+  tag = parse_tag(try words.last())
+  if tag is not none { _ = words.pop() }
   [name, boot, sequence, ..] = words else return none
   report = Report {
     boot: try boot.to_u64(),
@@ -30,8 +35,10 @@ pub fn parse(datagram: [u8]) -> Message? {
     event: try parse_event(words[3..]),
   }
 
-  Message { name: try Name.of(name), report }
+  Message { name: try Name.of(name), report, tag }
 }
+
+fn parse_tag(word: Str) -> Tag? { (try word.strip_prefix("#")).to_u64() }
 
 fn parse_event(words: [Str]) -> Event? {
   match words {
@@ -72,7 +79,8 @@ pub fn format(reply: Reply) -> Text {
     :later => "later"
   }
 
-  "{reply.name} {reply.sequence} {answer}\n"
+  ending = if reply.tag is some(tag) { " #{tag}" } else { "" }
+  "{reply.name} {reply.sequence} {answer}{ending}\n"
 }
 
 fn format_strip(strip: Strip) -> Text { "{strip.number} {strip.of} {Seconds.units(strip.time)}" }

@@ -6,7 +6,21 @@ fn plan(base: Tenths, numerator: Int, denominator: Int, count: StripCount) -> Pl
 
 test "a report names its enlarger, its boot and the order that it answers" {
   report = Report { boot: u64.max_value(), sequence: 3, event: :lamp_off }
-  expect parse("Left_2-a 18446744073709551615 3 off\r\n") == Message { name: "Left_2-a", report }
+  expect parse("Left_2-a 18446744073709551615 3 off\r\n")
+    == Message { name: "Left_2-a", report, tag: none }
+}
+
+test "a tag may end any report, and changes nothing else in it" (tag: Tag) {
+  line = "left 7 3 {each("poll", "off", "start 8 1/3 5", "start", "press", "redo", "cancel")}"
+  plain = parse(line) else panic("{line} isn't a report")
+  expect plain.tag is none
+  expect parse("{line} #{tag}\n") == Message { ..plain, tag }
+}
+
+test "a tag is one number under 2^64, and comes after the event" {
+  ending = each("#", "#x", "#-1", "#18446744073709551616", "#1 #2", "1")
+  expect parse("left 7 3 press {ending}") is none
+  expect parse(each("#1", "left 7 #1", "left 7 3 #1", "left 7 3 #1 press")) is none
 }
 
 test "an increment is a fraction or a decimal" {
@@ -42,8 +56,8 @@ test "anything else isn't a report" {
   expect parse([0xff, ' ', '7', ' ', '3', ' ', 'o', 'f', 'f']) is none
 }
 
-test "a reply is never taken for a report" (sequence: Size, answer: Answer) {
-  expect parse(format(Reply { name: "7", sequence, answer })) is none
+test "a reply is never taken for a report" (sequence: Size, answer: Answer, tag: Tag?) {
+  expect parse(format(Reply { name: "7", sequence, answer, tag })) is none
 }
 
 // A slip here would light the lamp for a time other than the one that was proved.
@@ -52,6 +66,6 @@ test "a time keeps its tenths on the way in and on the way out" (time: Tenths, b
   expect event_of("start {seconds} 1/3 5") == :start(plan(time, 1, 3, 5))
 
   order = Order.expose(Strip { number: 2, of: 5, time }, boot)
-  expect format(Reply { name: "left", sequence: 3, answer: :order(order) })
+  expect format(Reply { name: "left", sequence: 3, answer: :order(order), tag: none })
     == "left 3 expose 2 5 {seconds} {boot}\n"
 }

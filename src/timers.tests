@@ -20,7 +20,7 @@ test "a timer that has gone away doesn't end the server" {
   expect timers.next_name() == "left"
 
   Udp.reply.answer_next(:refused)
-  expect timers.reply(Reply { name: "left", sequence: 0, answer: :order(:idle) }) is :ok
+  expect timers.reply(Reply { name: "left", sequence: 0, answer: :order(:idle), tag: none }) is :ok
 
   Udp.receive.answer_next(each(:refused, :timed_out))
   other = connect()

@@ -41,6 +41,8 @@ fn run_largest_sheet(socket: net.Socket) {
   }
 
   if order != "{name} 200 finished" { panic("got {order}") }
+  tag = u64.max_value()
+  check(socket, "{name} {boot} 200 redo #{tag}", "{name} 200 refused wrong-key #{tag}")
 }
 
 fn main() {
