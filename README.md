@@ -62,7 +62,7 @@ These hold for any report, from when its datagram has been read until the reply 
 - An order to expose, to wait or to choose after an interruption is for the first strip that isn't complete, and for that strip's time. Only the right key, in answer to the standing order, makes a new order to expose. For an interrupted strip, that key is Redo.
 - Cancel, in answer to the standing order, always gives up a sheet that's under way, unless the disk fails. Nothing else gives one up. If another boot answers an order to expose in any other way, the strip is interrupted.
 - Each new order has the next sequence number, and a report that has been acted on does nothing if it comes again.
-- A key that answers the standing order gets a new order, a refusal or `later`. A refusal changes nothing, and quotes the report's own SEQUENCE. `poll` and `off` are only refused for a number that the controller hasn't reached.
+- A key that answers an older order does nothing. One that answers the standing order gets a new order, a refusal or `later`. A refusal changes nothing, and quotes the report's own SEQUENCE. A key that's refused as `wrong-key` or `bad-settings` does nothing if it comes again. `poll` and `off` are only refused for a number that the controller hasn't reached.
 - Every reply has its report's TAG.
 - An enlarger changes, and its timer hears of that, only after the write-ahead log has said that the change is saved. No report changes another enlarger.
 - No order is given while the log says that it's in doubt about what a restart would find. The reply is `later` exactly when the log is in doubt, or fails to save.

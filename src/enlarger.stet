@@ -81,6 +81,9 @@ pub fn Enlarger.decide(self, report: Report) -> Decision {
   // No sequence number is used for two orders.
   claim if result is :become(next) { next.sequence == @sequence + 1 }
 
+  // A key or a poll only changes anything in answer to the standing order.
+  claim if result is :become(_) and report.event is not :lamp_off { report.sequence == @sequence }
+
   // A strip is completed when its own timer reports the lamp off, and at no other time. Nothing
   // else but a new sheet moves the enlarger's place, or changes the times.
   spec names_the_exposure = (@phase == :exposing(report.boot) and report.sequence == @sequence)
@@ -208,4 +211,11 @@ pub proof fn a_repeat_does_nothing(before: Enlarger, later: Enlarger, report: Re
   require before.decide(report) is :become(next)
     and (later == next or later.sequence > next.sequence)
   claim later.decide(report) is :stay
+}
+
+// A key that has been refused does nothing if a copy of it comes, then or at any later time.
+pub proof fn a_refused_key_never_acts(before: Enlarger, later: Enlarger, report: Report) {
+  require before.decide(report) is :refuse(reason) and reason is not :unknown_sequence
+  require later == before or later.sequence > before.sequence
+  claim later.decide(report) is not :become(_)
 }

@@ -61,6 +61,12 @@ test "only Cancel works while the lamp is on" {
   expect enlarger.decide(Report { boot: 7, sequence: 1, event: :lamp_off }) is :stay
 }
 
+test "a late copy of a Cancel that was refused doesn't give up the next sheet" {
+  cancel = Report { boot: 7, sequence: 0, event: :cancel }
+  expect Enlarger().decide(cancel) is :refuse(:wrong_key)
+  expect exposing().decide(cancel) is :stay
+}
+
 test "bad settings and a number that was never sent are refused" {
   event = Event.start(each(none, some(Plan { ..plan, base: strips.max_tenths })))
   expect Enlarger().decide(Report { boot: 7, sequence: 0, event }) is :refuse(:bad_settings)
