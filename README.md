@@ -64,7 +64,7 @@ These hold for any report, from when its datagram has been read until the reply 
 - Each new order has the next sequence number, and a report that has been acted on does nothing if it comes again.
 - A key that answers an older order does nothing. One that answers the standing order gets a new order, a refusal or `later`. A refusal changes nothing, and quotes the report's own SEQUENCE. A key that's refused as `wrong-key` or `bad-settings` does nothing if it comes again. `poll` and `off` are only refused for a number that the controller hasn't reached.
 - Every reply has its report's TAG.
-- An enlarger changes, and its timer hears of that, only after the write-ahead log has said that the change is saved. No report changes another enlarger.
+- An enlarger changes, and its timer hears of that, only after the write-ahead log has said that the change is saved. No report changes another enlarger, and nothing changes or forgets one between reports.
 - No order is given while the log says that it's in doubt about what a restart would find. The reply is `later` exactly when the log is in doubt, or fails to save.
 - The controller only stops reading reports for a shutdown, or because its own socket has closed or failed. A timer that has gone away doesn't stop it.
 
