@@ -28,7 +28,13 @@ pub fn Controller.serve(edit self) {
   claim before Controller.answer(_, message) { last Timers.next_report returned :ok(message) }
 
   // Nothing changes or forgets an enlarger between one report and the next.
-  claim before Controller.answer(current, _) { is_as_last_answered(old self, current) }
+  claim before Controller.answer(current, _) {
+    if Controller.answer called {
+      last Controller.answer(answered, _) returned _ and answered == current
+    } else {
+      current == old self
+    }
+  }
 
   // Only a shutdown or a broken socket ends it, and never a report or a reply that's lost.
   claim if succeeds {
@@ -38,22 +44,12 @@ pub fn Controller.serve(edit self) {
   }
 
   loop {
-    invariant is_as_last_answered(old self, self)
-
     match Timers.next_report() {
       :ok(message) => _ = Timers.reply(@answer(message))
       :timed_out => {}
       :stopped | :canceled => return
       :broken | :malformed => fail SocketFailed {}
     }
-  }
-}
-
-spec fn is_as_last_answered(loaded: Controller, current: Controller) -> Bool {
-  if Controller.answer called {
-    last Controller.answer(answered, _) returned _ and answered == current
-  } else {
-    current == loaded
   }
 }
 
