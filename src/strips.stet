@@ -6,6 +6,7 @@ pub const max_tenths = 864_000  // a day
 pub const max_strips = 100
 const max_denominator = 1000
 const max_stops = 20  // A second strip would take over a day, even from the shortest base time.
+const max_numerator = max_strips * max_stops * max_denominator
 
 // A time in tenths of a second, which is what the timers count.
 pub type Tenths = Int where 1 <= it <= max_tenths
@@ -55,18 +56,54 @@ fn Plan.time_of(self, strip: StripNumber) -> Tenths? {
   claim (result is none) == rounds_to_at_least(self, strip, max_tenths + 1)
 
   Increment { numerator, denominator } = @increment
-  exact = power(2 * @base, denominator).mul(power(2, strip * numerator))
-  if power(2 * max_tenths + 1, denominator).compare(exact) <= 0 { return none }
-
   proof power_grows_with_base(1, 2 * @base, denominator)
-  var reached = 1, too_long = max_tenths + 1
+  scale(@base, Shift { numerator: strip * numerator, denominator }, max_tenths)
+}
+
+// A change of exposure, in stops. A negative one makes a time shorter.
+pub data Shift { numerator: Int, denominator: Int }
+  where 1 <= denominator <= max_denominator and -max_numerator <= numerator <= max_numerator
+
+pub fn Increment.up(self) -> Shift { Shift { numerator: @numerator, denominator: @denominator } }
+
+pub fn Increment.down(self) -> Shift { Shift { numerator: -@numerator, denominator: @denominator } }
+
+// Whether time × 2^(numerator / denominator) >= tenths - 1/2. It keeps to integers as
+// `rounds_to_at_least` does, and moves a negative power of two to the other side.
+pub spec fn scales_to_at_least(time: Int, numerator: Int, denominator: Int, tenths: Int) -> Bool {
+  tenths <= 0
+    or (2 * tenths - 1).power(denominator) * Int(2).power(max(-numerator, 0))
+      <= (2 * time).power(denominator) * Int(2).power(max(numerator, 0))
+}
+
+// Whether time × 2^(numerator / denominator) rounds to `tenths`, with halves going up.
+pub spec fn scales_to(time: Int, numerator: Int, denominator: Int, tenths: Int) -> Bool {
+  scales_to_at_least(time, numerator, denominator, tenths)
+    and not scales_to_at_least(time, numerator, denominator, tenths + 1)
+}
+
+// Returns time × 2^shift to the nearest tenth, which may be 0, or none if that's over `limit`.
+pub fn scale(time: Tenths, shift: Shift, limit: Size) -> Size? {
+  require limit <= 2 * max_tenths
+  claim if result is some(scaled) {
+    scaled <= limit and scales_to(time, shift.numerator, shift.denominator, scaled)
+  }
+
+  claim (result is none) == scales_to_at_least(time, shift.numerator, shift.denominator, limit + 1)
+
+  Shift { numerator, denominator } = shift
+  exact = power(2 * time, denominator).mul(power(2, max(numerator, 0)))
+  divisor = power(2, max(-numerator, 0))
+  if power(2 * limit + 1, denominator).mul(divisor).compare(exact) <= 0 { return none }
+
+  var reached = 0, too_long = limit + 1
   while too_long - reached > 1 {
     // The search closes in on the rounded time from both sides.
-    invariant rounds_to_at_least(self, strip, reached)
-    invariant not rounds_to_at_least(self, strip, too_long)
+    invariant scales_to_at_least(time, numerator, denominator, reached)
+    invariant not scales_to_at_least(time, numerator, denominator, too_long)
 
     middle = (reached + too_long) / 2
-    if power(2 * middle - 1, denominator).compare(exact) <= 0 {
+    if power(2 * middle - 1, denominator).mul(divisor).compare(exact) <= 0 {
       reached = middle
     } else {
       too_long = middle
