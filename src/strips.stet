@@ -11,7 +11,7 @@ const max_numerator = max_strips * max_stops * max_denominator
 // A time in tenths of a second, which is what the timers count.
 pub type Tenths = Int where 1 <= it <= max_tenths
 pub type StripCount = Int where 1 <= it <= max_strips
-type StripNumber = Int where 0 <= it < max_strips
+pub type StripNumber = Int where 0 <= it < max_strips
 
 // A fraction of a stop.
 pub data Increment { numerator: Int, denominator: Int } where is_increment(numerator, denominator)
