@@ -27,6 +27,9 @@ pub type Enlarger {
   pub readonly phase: Phase = :idle,
   pub readonly times: List<Tenths> = [],
   pub readonly completed: Size = 0,  // This is also the number of the strip that's next.
+
+  // What `latest_test` was when this sheet began.
+  pub readonly earlier_test: List<Tenths> = [],
 }
   where phase is :idle
     or if phase is :finished { completed == times.size } else { completed < times.size }
@@ -34,6 +37,21 @@ pub type Enlarger {
 pub Enlarger is Bytes
 
 pub fn Enlarger.new() -> Enlarger { Enlarger {} }
+
+// Returns the times of the latest test's complete strips, which are none if there's no test.
+pub fn Enlarger.latest_test(self) -> List<Tenths> {
+  if @completed > 0 { @times.first_items(@completed) } else { @earlier_test }
+}
+
+// A record from before there were prints has no `earlier_test`, so if its sheet has no complete
+// strip, the latest test is in the record before it. Any other record is returned as it is.
+pub fn Enlarger.loaded_after(self, previous: Enlarger) -> Enlarger {
+  if @latest_test().is_empty() {
+    Enlarger { ..self, earlier_test: previous.latest_test() }
+  } else {
+    self
+  }
+}
 
 pub data Strip { number: Size, of: Size, time: Tenths }
 pub type Order = idle | expose(Strip, Boot) | wait(Strip) | interrupted(Strip) | finished
@@ -102,6 +120,17 @@ pub fn Enlarger.decide(self, report: Report) -> Decision {
     } else {
       next.completed == @completed and next.times == @times
     }
+  }
+
+  // The latest test only changes when a test sheet's strip is completed, and is then just that
+  // sheet's complete strips.
+  claim if result is :become(next) {
+    next.latest_test()
+      == if report.event is :lamp_off and names_the_exposure {
+        @times[..@completed + 1]
+      } else {
+        @latest_test()
+      }
   }
 
   // The lamp comes on exactly when the right key answers the standing order.
@@ -203,7 +232,13 @@ fn Enlarger.complete_strip(self) -> Decision {
 
 fn Enlarger.start_sheet(self, plan: Plan?, boot: Boot) -> Decision {
   times = plan?.times() else return :refuse(:bad_settings)
-  :become(Enlarger { sequence: @next_sequence(), phase: :exposing(boot), times, completed: 0 })
+  :become(Enlarger {
+    sequence: @next_sequence(),
+    phase: :exposing(boot),
+    times,
+    completed: 0,
+    earlier_test: @latest_test(),
+  })
 }
 
 // A report that has changed an enlarger does nothing if it comes again, then or at any later time.

@@ -73,3 +73,25 @@ test "bad settings and a number that was never sent are refused" {
   expect exposing().decide(Report { boot: 7, sequence: 2, event: :lamp_off })
     is :refuse(:unknown_sequence)
 }
+
+test "a sheet becomes the latest test with its first complete strip, and not before" {
+  var enlarger = exposing()
+  expect enlarger.latest_test() == []
+  _ = enlarger.apply(7, 1, :lamp_off)
+  _ = enlarger.apply(7, 2, :press)
+  expect enlarger.latest_test() == [80]
+  _ = enlarger.apply(7, 3, :lamp_off)
+  expect enlarger.latest_test() == [80, 113]
+
+  other = Plan { ..plan, base: 200 }
+  for sequence in [4, 6] {
+    _ = enlarger.apply(7, sequence, :start(other))
+    _ = enlarger.apply(7, sequence + 1, :cancel)
+    expect enlarger.latest_test() == [80, 113]
+  }
+
+  _ = enlarger.apply(7, 8, :start(other))
+  _ = enlarger.apply(7, 9, :lamp_off)
+  _ = enlarger.apply(7, 10, :cancel)
+  expect enlarger.latest_test() == [200]
+}

@@ -1,5 +1,5 @@
 // Keeps the enlargers on disk. Each record holds all of one enlarger's state, so its latest record
-// is all that a restart needs.
+// is all that a restart needs, unless it's from before there were prints (see `loaded_after`).
 import bytes { Bytes }
 import server/wal
 import ./enlarger { Enlarger }
@@ -25,7 +25,8 @@ pub unique type DiskJournal { log: wal.BlockingLog }
 pub fn open(folder: Path, edit enlargers: Map<Name, Enlarger>) -> DiskJournal {
   log = wal.open_blocking(folder, "enlargers", saved => {
     record = bytes.try_decode<Record>(saved) else return false
-    enlargers[record.name] = record.enlarger
+    previous = enlargers.get(record.name) else Enlarger()
+    enlargers[record.name] = record.enlarger.loaded_after(previous)
     true
   })
 

@@ -1,3 +1,4 @@
+import io
 import system { FakeDisk, FakeLog }
 import ./enlarger { Boot, Event, Report }
 import ./strips { Increment, Plan, StripCount }
@@ -65,6 +66,35 @@ test "compacting keeps an enlarger in any phase" {
 
   wal.ended(journal.log)
   expect load().get("left") == kept
+}
+
+// The version before prints wrote this log. Each enlarger is named for how it was left.
+const log_before_prints = embed "golden/before_prints/"
+
+test "the latest test is found in a log from before there were prints, and outlasts compacting" {
+  io.make_folders("data")
+  for (name, contents) in log_before_prints { io.save("data/{name}", contents) }
+
+  var enlargers = Map<Name, Enlarger>()
+  var journal = open("data", edit enlargers)
+  expect enlargers.get("finished")?.latest_test() == [80, 101]
+  expect enlargers.get("cancelled")?.latest_test() == [200]
+  expect enlargers.get("waiting")?.latest_test() == [50]
+  expect enlargers.get("untested")?.latest_test() == []
+
+  // These two finished a test, and then started a sheet that has no complete strip.
+  expect enlargers.get("slipped")?.latest_test() == [30]
+  expect enlargers.get("lit")?.latest_test() == [40]
+
+  journal.log.set_checkpoint_size(1000)
+  for _ in 0..20 {
+    expect journal.save("right", started())
+    enlargers["right"] = started()
+    journal.compact(enlargers)
+  }
+
+  wal.ended(journal.log)
+  expect load() == enlargers
 }
 
 test "a record that can't be read stops the server from starting" {
