@@ -1,9 +1,11 @@
-// One enlarger's progress through a sheet, and the rules for changing it.
+// One enlarger's progress through a sheet, and the rules for changing it. A sheet is a test or a
+// print, and a print's strips are its steps.
 //
 // The controller always has one standing order for the enlarger's timer. Each change makes a new
 // order with the next sequence number, and each report quotes the order that it answers. So a
 // report that has been acted on is out of date from then on, however often it arrives.
 import bytes { Bytes }
+import ./prints { Recipe, StepKind }
 import ./strips { Plan, Tenths }
 
 // A number that a timer picks each time it starts, and has never used before.
@@ -11,10 +13,11 @@ pub type Boot = u64
 
 pub type Event =
   | poll
-  | lamp_off      // The exposure has run its full time.
-  | start(Plan?)  // It's none if the settings aren't valid.
-  | press         // The printer has moved the paper.
-  | redo          // The printer wants an interrupted strip exposed again.
+  | lamp_off        // The exposure has run its full time.
+  | start(Plan?)    // It's none if the settings aren't valid.
+  | print(Recipe?)  // So is this.
+  | press           // The printer has moved the paper.
+  | redo            // The printer wants an interrupted strip exposed again.
   | cancel
 
 pub data Report { boot: Boot, sequence: Size, event: Event }
@@ -26,21 +29,25 @@ pub type Enlarger {
   pub readonly sequence: Size = 0,
   pub readonly phase: Phase = :idle,
   pub readonly times: List<Tenths> = [],
-  pub readonly completed: Size = 0,  // This is also the number of the strip that's next.
+  pub readonly completed: Size = 0,         // This is also the number of the strip that's next.
+  pub readonly kinds: List<StepKind> = [],  // A print has one for each step, and a test has none.
 
   // What `latest_test` was when this sheet began.
   pub readonly earlier_test: List<Tenths> = [],
 }
   where phase is :idle
-    or if phase is :finished { completed == times.size } else { completed < times.size }
+      or if phase is :finished { completed == times.size } else { completed < times.size },
+    kinds.is_empty() or kinds.size == times.size
 
 pub Enlarger is Bytes
 
 pub fn Enlarger.new() -> Enlarger { Enlarger {} }
 
-// Returns the times of the latest test's complete strips, which are none if there's no test.
+pub fn Enlarger.is_print(self) -> Bool { not @kinds.is_empty() }
+
+// Returns the times of the latest test's complete strips. The list is empty if there's no test.
 pub fn Enlarger.latest_test(self) -> List<Tenths> {
-  if @completed > 0 { @times.first_items(@completed) } else { @earlier_test }
+  if not @is_print() and @completed > 0 { @times.first_items(@completed) } else { @earlier_test }
 }
 
 // A record from before there were prints has no `earlier_test`, so if its sheet has no complete
@@ -53,7 +60,8 @@ pub fn Enlarger.loaded_after(self, previous: Enlarger) -> Enlarger {
   }
 }
 
-pub data Strip { number: Size, of: Size, time: Tenths }
+// Only a print's steps have a `kind`.
+pub data Strip { number: Size, of: Size, time: Tenths, kind: StepKind? = none }
 pub type Order = idle | expose(Strip, Boot) | wait(Strip) | interrupted(Strip) | finished
 
 pub fn Enlarger.order(self) -> Order {
@@ -71,6 +79,11 @@ pub fn Enlarger.order(self) -> Order {
     strip.number == @completed and strip.of == @times.size and strip.time == @times[@completed]
   }
 
+  // It says which kind of step that is during a print, and never during a test.
+  claim if result is :expose(strip, _) | :wait(strip) | :interrupted(strip) {
+    if @is_print() { strip.kind == @kinds[@completed] } else { strip.kind is none }
+  }
+
   match @phase {
     :idle => :idle
     :exposing(boot) => :expose(@next_strip(), boot)
@@ -83,11 +96,17 @@ pub fn Enlarger.order(self) -> Order {
 fn Enlarger.next_strip(self) -> Strip {
   require @completed < @times.size
 
-  Strip { number: @completed, of: @times.size, time: @times[@completed] }
+  Strip {
+    number: @completed,
+    of: @times.size,
+    time: @times[@completed],
+    kind: if @is_print() { @kinds[@completed] } else { none },
+  }
 }
 
 pub table Refusal    | word: Str {
   bad_settings       | "bad-settings"
+  no_such_strip      | "no-such-strip"
   wrong_key          | "wrong-key"
   unknown_sequence   | "unknown-sequence"
   too_many_enlargers | "too-many-enlargers"
@@ -108,7 +127,7 @@ pub fn Enlarger.decide(self, report: Report) -> Decision {
     or (@phase == :interrupted(report.boot) and report.sequence + 1 == @sequence)
   claim if report.event is :lamp_off and names_the_exposure {
     result is :become(next) and next.completed == @completed + 1 and next.times == @times
-  } else if result is :become(next) and report.event is not :start(_) {
+  } else if result is :become(next) and report.event is not :start(_) | :print(_) {
     next.completed == @completed and next.times == @times
   }
 
@@ -122,11 +141,33 @@ pub fn Enlarger.decide(self, report: Report) -> Decision {
     }
   }
 
+  // Nor does Print. A new print begins at its first step, and its times come from the chosen strip
+  // of the latest test.
+  claim if result is :become(next) and report.event is :print(settings) {
+    if @phase is :idle | :finished {
+      next.completed == 0
+        and settings is some(recipe)
+        and @latest_test().get(recipe.strip) is some(strip_time)
+        and recipe.times(strip_time) == next.times
+    } else {
+      next.completed == @completed and next.times == @times
+    }
+  }
+
+  // Start makes a test and Print makes a print, and a sheet stays what it was made.
+  claim if result is :become(next) {
+    match (@phase, report.event) {
+      (:idle | :finished, :start(_)) => not next.is_print()
+      (:idle | :finished, :print(some(recipe))) => next.is_print() and next.kinds == recipe.kinds()
+      else => next.kinds == @kinds
+    }
+  }
+
   // The latest test only changes when a test sheet's strip is completed, and is then just that
   // sheet's complete strips.
   claim if result is :become(next) {
     next.latest_test()
-      == if report.event is :lamp_off and names_the_exposure {
+      == if report.event is :lamp_off and names_the_exposure and not @is_print() {
         @times[..@completed + 1]
       } else {
         @latest_test()
@@ -137,6 +178,10 @@ pub fn Enlarger.decide(self, report: Report) -> Decision {
   spec is_right_key = match report.event {
     :start(settings) =>
       @phase is :idle | :finished and settings is some(plan) and plan.times() is not none
+    :print(settings) => @phase is :idle | :finished
+      and settings is some(recipe)
+      and @latest_test().get(recipe.strip) is some(strip_time)
+      and recipe.times(strip_time) is not none
     :press => @phase is :waiting
     :redo => @phase is :interrupted(_)
     :poll | :lamp_off | :cancel => false
@@ -170,16 +215,22 @@ pub fn Enlarger.decide(self, report: Report) -> Decision {
     result is :become(next) and next.phase is :idle
   }
 
-  // With no sheet under way, only Start makes a new order.
-  claim if result is :become(_) and not is_under_way { report.event is :start(_) and is_right_key }
+  // With no sheet under way, only Start or Print makes a new order.
+  claim if result is :become(_) and not is_under_way {
+    report.event is :start(_) | :print(_) and is_right_key
+  }
 
   // Only a key or a number that was never sent is refused, and the reason that's given is true.
   claim (result is :refuse(:unknown_sequence)) == (report.sequence > @sequence)
   claim if result is :refuse(reason) and report.sequence <= @sequence {
     report.sequence == @sequence
       and report.event is not :poll | :lamp_off
-      and reason
-        == if report.event is :start(_) and not is_under_way { :bad_settings } else { :wrong_key }
+      and reason == match report.event {
+        :start(_) | :print(_) if is_under_way => :wrong_key
+        :print(some(recipe)) if recipe.strip >= @latest_test().size => :no_such_strip
+        :start(_) | :print(_) => :bad_settings
+        else => :wrong_key
+      }
   }
 
   // A timer repeats a key until it gets a newer order or a refusal, so it always gets one of them.
@@ -196,7 +247,8 @@ pub fn Enlarger.decide(self, report: Report) -> Decision {
     // Only a later boot can have seen this order, so the one that it was for is gone.
     (:exposing(boot), _) if boot != report.boot => @enter(:interrupted(boot))
     (_, :poll | :lamp_off) => :stay
-    (:idle | :finished, :start(plan)) => @start_sheet(plan, report.boot)
+    (:idle | :finished, :start(plan)) => @start_test(plan, report.boot)
+    (:idle | :finished, :print(recipe)) => @start_print(recipe, report.boot)
     (:waiting, :press) | (:interrupted(_), :redo) => @enter(:exposing(report.boot))
     else => :refuse(:wrong_key)
   }
@@ -230,13 +282,32 @@ fn Enlarger.complete_strip(self) -> Decision {
   :become(Enlarger { ..self, sequence: @next_sequence(), phase, completed })
 }
 
-fn Enlarger.start_sheet(self, plan: Plan?, boot: Boot) -> Decision {
+fn Enlarger.start_test(self, plan: Plan?, boot: Boot) -> Decision {
   times = plan?.times() else return :refuse(:bad_settings)
+  @start_sheet(times, [], boot)
+}
+
+fn Enlarger.start_print(self, settings: Recipe?, boot: Boot) -> Decision {
+  recipe = settings else return :refuse(:bad_settings)
+  strip_time = @latest_test().get(recipe.strip) else return :refuse(:no_such_strip)
+  times = recipe.times(strip_time) else return :refuse(:bad_settings)
+  @start_sheet(times, recipe.kinds(), boot)
+}
+
+fn Enlarger.start_sheet(
+  self,
+  take times: List<Tenths>,
+  take kinds: List<StepKind>,
+  boot: Boot,
+) -> Decision {
+  proved require times.size > 0 and (kinds.is_empty() or kinds.size == times.size)
+
   :become(Enlarger {
     sequence: @next_sequence(),
     phase: :exposing(boot),
     times,
     completed: 0,
+    kinds,
     earlier_test: @latest_test(),
   })
 }

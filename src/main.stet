@@ -1,6 +1,6 @@
 // darkroom --listen HOST:PORT --data FOLDER
 //
-// Runs f-stop test strips on a darkroom's enlarger timers. README.md has the protocol.
+// Runs f-stop test strips and prints on a darkroom's enlarger timers. README.md has the protocol.
 must only panic explicitly
 
 import cli

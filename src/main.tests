@@ -268,3 +268,97 @@ test "a broken socket ends the server with code 1" {
     expect since.exit_codes().last() == 1 and since.was_logged("the UDP socket failed")
   })
 }
+
+fn restart() {
+  power_loss()
+  start([])
+}
+
+test "a printer makes prints from a test, through restarts, slips and refusals" {
+  with_server(() => {
+    // There's no test yet, and then one is under way.
+    expect send("left 7 0 print 0") == "left 0 refused no-such-strip"
+    expect send("left 7 0 start 8 1/3 3") == "left 1 expose 0 3 8.0 7"
+    expect send("left 7 1 off") == "left 2 wait 1 3 10.1"
+    expect send("left 7 2 print 0") == "left 2 refused wrong-key"
+    expect send("left 7 2 press") == "left 3 expose 1 3 10.1 7"
+    expect send("left 7 3 off") == "left 4 wait 2 3 12.7"
+    expect send("left 7 4 press") == "left 5 expose 2 3 12.7 7"
+    expect send("left 7 5 off") == "left 6 finished"
+
+    // A straight print, and a late copy of its key.
+    restart()
+    expect send("left 7 6 print 1 #41") == "left 7 expose 0 1 10.1 7 plain #41"
+    expect send("left 7 7 off") == "left 8 finished"
+    expect send("left 7 6 print 1 #41") == "left 8 finished #41"
+
+    // T is 14.3. The burn is 20.2 - 14.3, and the dodge is 14.3 - 11.3.
+    expect send("left 7 8 print 2 plus 1/6 burn 1/2 dodge 1/3") == "left 9 expose 0 3 11.3 7 plain"
+    expect send("left 7 9 off") == "left 10 wait 1 3 5.9 burn"
+    expect send("left 7 10 press") == "left 11 expose 1 3 5.9 7 burn"
+
+    // The timer has rebooted during that burn.
+    restart()
+    expect send("left 8 0 poll") == "left 11 expose 1 3 5.9 7 burn"
+    expect send("left 8 11 poll") == "left 12 interrupted 1 3 5.9 burn"
+    expect send("left 8 12 press") == "left 12 refused wrong-key"
+    expect send("left 8 12 redo") == "left 13 expose 1 3 5.9 8 burn"
+    expect send("left 8 13 off") == "left 14 wait 2 3 3.0 dodge"
+    expect send("left 8 14 press") == "left 15 expose 2 3 3.0 8 dodge"
+    expect send("left 8 15 off") == "left 16 finished"
+
+    // Half of 10.1 is 5.05, which goes up.
+    expect send("left 8 16 print 1 minus 1") == "left 17 expose 0 1 5.1 8 plain"
+    expect send("left 8 17 cancel") == "left 18 idle"
+
+    // No plain step, a burn of no time, one of over a day, `plus` out of place, and no strip 3.
+    expect send("left 8 18 print 0 dodge 1 dodge 1") == "left 18 refused bad-settings"
+    expect send("left 8 18 print 0 burn 1/1000") == "left 18 refused bad-settings"
+    expect send("left 8 18 print 0 burn 14") == "left 18 refused bad-settings"
+    expect send("left 8 18 print 3 burn 1/2 plus 1/6") == "left 18 refused bad-settings"
+    expect send("left 8 18 print 3 dodge 1 dodge 1") == "left 18 refused no-such-strip"
+
+    // A slip on Start loses nothing.
+    expect send("left 8 18 start 20 1 4") == "left 19 expose 0 4 20.0 8"
+    expect send("left 8 19 cancel") == "left 20 idle"
+    restart()
+    expect send("left 8 20 print 2") == "left 21 expose 0 1 12.7 8 plain"
+    expect send("left 8 21 off") == "left 22 finished"
+
+    // A test that's cancelled after one strip replaces the old one. The dodges are 5.9 and 10.0.
+    expect send("left 8 22 start 20 1 4") == "left 23 expose 0 4 20.0 8"
+    expect send("left 8 23 off") == "left 24 wait 1 4 40.0"
+    expect send("left 8 24 cancel") == "left 25 idle"
+    expect send("left 8 25 print 1") == "left 25 refused no-such-strip"
+    expect send("left 8 25 print 0 dodge 1/2 dodge 1") == "left 26 expose 0 3 4.1 8 plain"
+  })
+}
+
+test "Print's number is judged first, and during a sheet it's treated as Start is" {
+  with_server(() => {
+    key = each("print 0", "print 7", "print x", "start 8 1 2")
+    _ = send("left 7 0 start 8 1 1")
+    _ = send("left 7 1 off")
+    expect send("left 7 3 {key}") == "left 3 refused unknown-sequence"
+    expect send("left 7 1 {key}") == "left 2 finished"
+    expect send("left 7 2 print 0 burn 1") == "left 3 expose 0 2 8.0 7 plain"
+    expect send("left 7 3 {key}") == "left 3 refused wrong-key"
+    expect send("left 8 3 {key} #5") == "left 4 interrupted 0 2 8.0 plain #5"
+    expect send("left 8 4 {key}") == "left 4 refused wrong-key"
+    expect send("left 7 3 off #6") == "left 5 wait 1 2 8.0 burn #6"
+    expect send("left 8 5 {key}") == "left 5 refused wrong-key"
+  })
+}
+
+test "enlargers that print at the same time each print from their own test" {
+  with_server(() => {
+    for i in 0..2 {
+      _ = send("e{i} 7 0 start {i + 1} 1 1")
+      _ = send("e{i} 7 1 off")
+    }
+
+    expect simulate(only: [], () => tasks.map_index(2, i => send("e{i} 7 2 print 0")))
+      == ["e0 3 expose 0 1 1.0 7 plain", "e1 3 expose 0 1 2.0 7 plain"]
+    expect send("e2 7 0 print 0") == "e2 0 refused no-such-strip"
+  })
+}

@@ -1,6 +1,7 @@
 // The text of the datagrams. Each holds one line of words, which README.md describes.
 import ./enlarger { Event, Order, Refusal, Report, Strip }
-import ./strips { Increment, Plan, StripCount, Tenths }
+import ./prints { Adjustment, Adjustments, Correction, Recipe }
+import ./strips { Increment, Plan, StripCount, StripNumber, Tenths }
 
 const max_name_size = 32
 
@@ -45,6 +46,7 @@ fn parse_event(words: [Str]) -> Event? {
     ["poll"] => :poll
     ["off"] => :lamp_off
     ["start", ..] => :start(parse_plan(words[1..]))
+    ["print", ..] => :print(parse_recipe(words[1..]))
     ["press"] => :press
     ["redo"] => :redo
     ["cancel"] => :cancel
@@ -61,6 +63,33 @@ fn parse_plan(words: [Str]) -> Plan? {
   }
 }
 
+fn parse_recipe(words: [Str]) -> Recipe? {
+  [strip, ..] = words else return none
+  correction: Correction = match words[1..] {
+    ["plus", stops, ..] => :plus(try parse_increment(stops))
+    ["minus", stops, ..] => :minus(try parse_increment(stops))
+    else => :as_tested
+  }
+
+  rest = if correction is :as_tested { words[1..] } else { words[3..] }
+  var adjustments = List<Adjustment>()
+  for pair in rest.chunks(2) { adjustments.push(try parse_adjustment(pair)) }
+
+  Recipe {
+    strip: try StripNumber.of(try strip.parse_digits(10)),
+    correction,
+    adjustments: try Adjustments.of(adjustments),
+  }
+}
+
+fn parse_adjustment(words: [Str]) -> Adjustment? {
+  match words {
+    ["dodge", stops] => :dodge(try parse_increment(stops))
+    ["burn", stops] => :burn(try parse_increment(stops))
+    else => none
+  }
+}
+
 // Reads a fraction such as 1/3, or a decimal such as 0.25.
 fn parse_increment(word: Str) -> Increment? {
   (above, below) = word.cut('/')
@@ -71,9 +100,9 @@ fn parse_increment(word: Str) -> Increment? {
 pub fn format(reply: Reply) -> Text {
   answer = match reply.answer {
     :order(:idle) => "idle"
-    :order(:expose(strip, boot)) => "expose {format_strip(strip)} {boot}"
-    :order(:wait(strip)) => "wait {format_strip(strip)}"
-    :order(:interrupted(strip)) => "interrupted {format_strip(strip)}"
+    :order(:expose(strip, boot)) => "expose {format_strip(strip)} {boot}{format_kind(strip)}"
+    :order(:wait(strip)) => "wait {format_strip(strip)}{format_kind(strip)}"
+    :order(:interrupted(strip)) => "interrupted {format_strip(strip)}{format_kind(strip)}"
     :order(:finished) => "finished"
     :refused(refusal) => "refused {refusal.word}"
     :later => "later"
@@ -84,3 +113,7 @@ pub fn format(reply: Reply) -> Text {
 }
 
 fn format_strip(strip: Strip) -> Text { "{strip.number} {strip.of} {Seconds.units(strip.time)}" }
+
+fn format_kind(strip: Strip) -> Text {
+  if strip.kind is some(kind) { " {kind.name}" } else { "" }
+}

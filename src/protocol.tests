@@ -11,7 +11,7 @@ test "a report names its enlarger, its boot and the order that it answers" {
 }
 
 test "a tag may end any report, and changes nothing else in it" (tag: Tag) {
-  line = "left 7 3 {each("poll", "off", "start 8 1/3 5", "start", "press", "redo", "cancel")}"
+  line = "left 7 3 {each("poll", "off", "start 8 1/3 5", "start", "print 1 burn 1", "print", "press", "redo", "cancel")}"
   plain = parse(line) else panic("{line} isn't a report")
   expect plain.tag is none
   expect parse("{line} #{tag}\n") == Message { ..plain, tag }
@@ -47,6 +47,41 @@ test "an increment has to make strips longer" {
 
 test "a start has 1 to 100 strips, and nothing more" {
   expect event_of("start 8 1/3 {each("0", "101", "", "5 5")}") == :start(none)
+}
+
+fn stops(numerator: Int, denominator: Int) -> Increment { Increment { numerator, denominator } }
+
+test "a print names a strip, and then any correction, and then dodges and burns in any order" {
+  straight = Recipe { strip: 99, correction: :as_tested, adjustments: [] }
+  expect event_of("print 99") == :print(straight)
+  expect event_of("print 99 plus 1/6")
+    == :print(Recipe { ..straight, correction: :plus(stops(1, 6)) })
+  expect event_of("print 0 minus 0.25 burn 20 dodge 1/1000 burn 1/2") == :print(Recipe {
+    strip: 0,
+    correction: :minus(stops(250, 1000)),
+    adjustments: [:burn(stops(20_000, 1000)), :dodge(stops(1, 1000)), :burn(stops(1, 2))],
+  })
+}
+
+test "a print has up to 12 dodges and burns in all" {
+  twelve = "print 0{each("", " plus 1")}{" dodge 1/12 burn 1".repeat(6)}"
+  expect event_of(twelve) is :print(some(recipe)) and recipe.adjustments.size == 12
+  expect event_of("{twelve} {each("dodge", "burn")} 1") == :print(none)
+}
+
+test "a print's strip is a whole number from 0 to 99" {
+  expect event_of("print {each("", "100", "-1", "+1", "1.0", "x", "99999999999999999999")}")
+    == :print(none)
+}
+
+test "a print's stops have an increment's limits" {
+  amount = each("", "0", "0/3", "-1", "1/0", "1/1001", "0.3333", "20.001", "61/3", "x")
+  expect event_of("print 0 {each("plus", "minus", "dodge", "burn")} {amount}") == :print(none)
+}
+
+test "a print in any other form has bad settings" {
+  rest = each("1", "plus 1 plus 1", "plus 1 minus 1", "burn 1 plus 1", "burn 1 1", "Burn 1", "#x")
+  expect event_of("print 0 {rest}") == :print(none)
 }
 
 test "anything else isn't a report" {
