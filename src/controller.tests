@@ -72,6 +72,7 @@ fn check_paper(timer: Timer) {
   for index, lighting in timer.paper {
     sheet = sheet_of(lighting)
     expect lighting.time == sheet.times[lighting.strip]
+    expect lighting.kind == sheet.kinds.get(lighting.strip)
     key = timer.key_for(lighting) else panic("nobody pressed a key for order {lighting.sequence}")
 
     previous = timer.paper.get(index - 1)

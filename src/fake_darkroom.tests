@@ -10,11 +10,18 @@ import ./timers { Timers }
 const tick_ms = 250
 const max_run_ms = 3_600_000
 
-pub data Sheet { start_key: Text, times: List<Text> }
+pub data Sheet { start_key: Text, times: List<Text>, kinds: List<Text> = [] }
 
-// Every printer runs these in turn, and starts one again after cancelling it.
+// Every printer runs these in turn, and starts one again after cancelling it. Each has a
+// different number of strips, by which a test can tell them apart.
 pub const sheets = [
   Sheet { start_key: "start 0.8 1/3 4", times: ["0.8", "1.0", "1.3", "1.6"] },
+  Sheet {
+    start_key: "print 2 plus 1/3 burn 1/2 dodge 1/3",
+    times: ["1.3", "0.7", "0.3"],
+    kinds: ["plain", "burn", "dodge"],
+  },
+  Sheet { start_key: "print 3 minus 1", times: ["0.8"], kinds: ["plain"] },
   Sheet { start_key: "start 0.5 0.5 2", times: ["0.5", "0.7"] },
 ]
 
@@ -61,7 +68,7 @@ fn Printer.choose_key(self, hazards: Hazards, edit rng: random.Rng) -> Text? {
 
   if rng.below(100) < hazards.cancel { return "cancel" }
   if rng.below(100) < hazards.any_key {
-    return rng.choice(["press", "redo", "start 0 1 2", sheet.start_key[..]])
+    return rng.choice(["press", "redo", "start 0 1 2", "print 9", sheet.start_key[..]])
   }
 
   match @timer.memory.display {

@@ -16,6 +16,7 @@ pub data Lighting {
   strip: Int,
   strips: Int,
   time: Text,
+  kind: Text?,  // Only a print's steps have one.
   ran_full_time: Bool = false,
 }
 
@@ -109,7 +110,8 @@ fn Timer.obey(edit self, sequence: Int, order: [Str], now: Int) {
   expect not @is_lit()
 
   @memory = Memory { ..@memory, latest_order: sequence, display: order[0], event: "poll" }
-  match order {
+  kind = order.last_items(1).first_where(word => word is "plain" | "dodge" | "burn")
+  match if kind is none { order } else { order[..order.size - 1] } {
     ["expose", strip, strips, time, boot] => if number(boot) == @boot {
       @paper.push(Lighting {
         boot: @boot,
@@ -117,6 +119,7 @@ fn Timer.obey(edit self, sequence: Int, order: [Str], now: Int) {
         strip: number(strip),
         strips: number(strips),
         time,
+        kind,
       })
 
       @memory.lamp_off_at = now + 100 * number(time.replace(".", ""))

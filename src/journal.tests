@@ -1,6 +1,7 @@
 import io
 import system { FakeDisk, FakeLog }
 import ./enlarger { Boot, Event, Report }
+import ./prints { Recipe }
 import ./strips { Increment, Plan, StripCount }
 
 with Fs, Disk, FileInfo, FileControl = FakeDisk.new(), Log = FakeLog.new()
@@ -13,6 +14,12 @@ fn Enlarger.after(self, boot: Boot, event: Event) -> Enlarger {
 fn started(strips: StripCount = 100) -> Enlarger {
   plan = Plan { base: 80, increment: Increment { numerator: 1, denominator: 12 }, strips }
   Enlarger().after(7, :start(plan))
+}
+
+const recipe = Recipe {
+  strip: 0,
+  correction: :as_tested,
+  adjustments: [:burn(Increment { numerator: 1, denominator: 2 })],
 }
 
 fn load() -> Map<Name, Enlarger> {
@@ -53,6 +60,8 @@ test "compacting keeps an enlarger in any phase" {
     started().after(7, :lamp_off),
     started().after(8, :poll),
     started(strips: 1).after(7, :lamp_off),
+    started(strips: 1).after(7, :lamp_off).after(7, :print(recipe)).after(7, :lamp_off),
+    started(strips: 1).after(7, :lamp_off).after(7, :print(recipe)).after(7, :cancel),
   )
 
   var enlargers = Map<Name, Enlarger>()

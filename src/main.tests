@@ -143,12 +143,16 @@ test "a sheet waits a year for its next strip, and for a timer at a new address"
   })
 }
 
-// A sheet of two strips, as each report and the order that it gets.
+// A test of two strips and then a print of two steps, as each report and the order that it gets.
 const sheet = [
   ("left 7 0 start 8 1 2", "left 1 expose 0 2 8.0 7"),
   ("left 7 1 off", "left 2 wait 1 2 16.0"),
   ("left 7 2 press", "left 3 expose 1 2 16.0 7"),
   ("left 7 3 off", "left 4 finished"),
+  ("left 7 4 print 1 dodge 2", "left 5 expose 0 2 4.0 7 plain"),
+  ("left 7 5 off", "left 6 wait 1 2 12.0 dodge"),
+  ("left 7 6 press", "left 7 expose 1 2 12.0 7 dodge"),
+  ("left 7 7 off", "left 8 finished"),
 ]
 
 test "a restart at any step gives the same order under the same number" {
@@ -195,7 +199,7 @@ test "a step that can't be saved is put off until the disk works" {
 
     power_loss()
     start([])
-    expect send("left 7 0 poll") == "left 4 finished"
+    expect send("left 7 0 poll") == "left 8 finished"
   })
 }
 
@@ -232,7 +236,7 @@ test "whatever fails, an order that a timer has heard is never taken back" {
     power_loss()
     start([])
     udp_connect_to("new socket", 8090)
-    expect write_bytes("new socket", "left 7 0 poll", 1s).bytes() == "left 4 finished\n"
+    expect write_bytes("new socket", "left 7 0 poll", 1s).bytes() == "left 8 finished\n"
   })
 }
 

@@ -45,6 +45,29 @@ fn run_largest_sheet(socket: net.Socket) {
   check(socket, "{name} {boot} 200 redo #{tag}", "{name} 200 refused wrong-key #{tag}")
 }
 
+// This print has the most steps, the longest report, and nearly the longest times and the costliest
+// arithmetic. It follows that sheet, whose first strip took 80,000 seconds.
+fn run_largest_print(socket: net.Socket) {
+  name = "n".repeat(32)
+  boot = u64.max_value()
+  tag = u64.max_value()
+  key = "print 0 minus 1/1000{" burn 1057/1000".repeat(12)}"
+  total = (800_000.0 / F64(2).pow(0.001)).round()
+  burn = (total * F64(2).pow(1.057)).round() - total
+  var order = send(socket, "{name} {boot} 200 {key} #{tag}".pad_end(512))
+  for step in 0..13 {
+    (tenths, kind) = if step == 0 { (total, "plain") } else { (burn, "burn") }
+    exposure = "expose {step} 13 {(tenths / 10.0).to_fixed(1)} {boot} {kind}"
+    if order != "{name} {2 * step + 201} {exposure} #{tag}" { panic("got {order}") }
+    order = send(socket, "{name} {boot} {2 * step + 201} off")
+    if step < 12 {
+      order = send(socket, "{name} {boot} {2 * step + 202} press #{tag}")
+    }
+  }
+
+  if order != "{name} 226 finished" { panic("got {order}") }
+}
+
 fn main() {
   port = settings.port("PORT") else panic("PORT isn't set")
   killed = start_server(port)
@@ -59,6 +82,7 @@ fn main() {
 
   server = start_server(port)
   check(socket, "extra 7 0 start 8 1 2", "extra 0 refused too-many-enlargers")
+  run_largest_print(socket)
   check(socket, "e1 7 2 press", "e1 3 expose 1 100 8.5 7")
   for n in 2..max_enlargers { check(socket, "e{n} 7 1 poll", "e{n} 1 expose 0 100 8.0 7") }
 
