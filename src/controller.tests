@@ -302,3 +302,105 @@ test "a broken socket ends the server"
   var controller = Controller {}
   expect controller.serve() fails SocketFailed {}
 }
+
+type UpToThree = Int where 0 <= it <= 3
+type Few = Int where 1 <= it <= 3
+
+// With `run`, the printer does what the display asks for, that many times over.
+type Action =
+  | start(seconds: Few, strips: Few)
+  | print(strip: UpToThree, dodges: UpToThree)
+  | run(Few)
+  | cancel
+  | reboot
+  | restart
+
+type Actions = List<Action> where it.size <= 40
+
+// A printer's notebook, written from the ticket. Strips are a stop apart, and so is each dodge.
+data Notebook {
+  test: List<Int> = [],           // the times of the latest test's complete strips
+  steps: List<(Int, Text)> = [],  // the sheet's times, each with the word that ends its order
+  done: Size = 0,
+  display: Text = "idle",
+  boot: Int = 1,
+}
+
+fn Notebook.order(self) -> Text {
+  if @display is "idle" | "finished" { return @display }
+  (time, word) = @steps[@done]
+  boot = if @display == "expose" { " {@boot}" } else { "" }
+  "{@display} {@done} {@steps.size} {time / 10}.{time % 10}{boot}{word}"
+}
+
+fn Notebook.begin(edit self, take steps: List<(Int, Text)>) -> Text {
+  self = Notebook { ..self, steps, done: 0, display: "expose" }
+  @order()
+}
+
+// Returns the answer that the event should get.
+fn Notebook.note(edit self, event: Str) -> Text {
+  is_free = @display is "idle" | "finished"
+  words = event.words().list()
+  numbers = words.filter_map(word => word.to_int())
+  match (words[0], @display[..]) {
+    ("start", _) if is_free =>
+      return @begin(List.filled_by(numbers[2], n => ((10 * numbers[0]) << n, "")))
+    ("print", _) if is_free => {
+      total = @test.get(numbers[0]) else return "refused no-such-strip"
+      var steps = List<(Int, Text)>()
+      for _ in numbers[1..] { steps.push((total - (total + 1) / 2, " dodge")) }
+
+      plain = total - steps.sum(((time, _)) => time)
+      if plain < 1 { return "refused bad-settings" }
+      steps.insert(0, (plain, " plain"))
+      return @begin(steps)
+    }
+    ("off", "expose") => {
+      @done += 1
+      if @steps[0].1 == "" { @test = @steps[..@done].map(((time, _)) => time) }
+      @display = if @done == @steps.size { "finished" } else { "wait" }
+    }
+    ("poll", "expose") => @display = "interrupted"  // The test only polls after a reboot.
+    ("poll" | "off", _) => {}
+    ("press", "wait") | ("redo", "interrupted") => @display = "expose"
+    ("cancel", _) if not is_free => @display = "idle"
+    else => return "refused wrong-key"
+  }
+
+  @order()
+}
+
+fn Controller.compare(edit self, edit notebook: Notebook, event: Str) {
+  report = "left {notebook.boot} {@enlarger("left").sequence} {event}"
+  reply = @reply_to(report)
+  expect reply == "left {@enlarger("left").sequence} {notebook.note(event)}\n"
+  expect @reply_to(report) == reply
+}
+
+test "tests and prints in any order agree with a printer's notebook" (actions: Actions)
+    with Journal = FakeJournal {} {
+  var controller = Controller {}, notebook = Notebook {}
+  for action in actions + [:cancel, :print(0, 0), :cancel, :print(1, 1), :cancel, :print(2, 0)] {
+    match action {
+      :start(seconds, strips) => controller.compare(edit notebook, "start {seconds} 1 {strips}")
+      :print(strip, dodges) =>
+        controller.compare(edit notebook, "print {strip}{" dodge 1".repeat(dodges)}")
+      :run(turns) => for _ in 0..turns {
+        event = match notebook.display {
+          "wait" => "press"
+          "interrupted" => "redo"
+          else => "off"
+        }
+
+        controller.compare(edit notebook, event)
+      }
+      :cancel => controller.compare(edit notebook, "cancel")
+      :reboot => {
+        notebook.boot += 1
+        controller.compare(edit notebook, "poll")
+      }
+      :restart => controller = Journal.restart()
+    }
+  }
+}
