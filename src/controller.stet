@@ -148,7 +148,7 @@ fn Controller.enlarger(self, name: Name) -> Enlarger {
   claim if @enlargers.get(name) is some(kept) {
     result == kept
   } else {
-    result.sequence == 0 and result.phase is :idle
+    result.sequence == 0 and result.phase is :idle and result.latest_test().is_empty()
   }
 
   @enlargers.get(name) else Enlarger()

@@ -38,6 +38,7 @@ pub type Enlarger {
   where phase is :idle
       or if phase is :finished { completed == times.size } else { completed < times.size },
     kinds.is_empty() or kinds.size == times.size
+  claim @completed <= @times.size  // That goes for a sheet that was cancelled too.
 
 pub Enlarger is Bytes
 
@@ -47,12 +48,16 @@ pub fn Enlarger.is_print(self) -> Bool { not @kinds.is_empty() }
 
 // Returns the times of the latest test's complete strips. The list is empty if there's no test.
 pub fn Enlarger.latest_test(self) -> List<Tenths> {
-  if not @is_print() and @completed > 0 { @times.first_items(@completed) } else { @earlier_test }
+  if not @is_print() and @completed > 0 { @times[..@completed] } else { @earlier_test }
 }
 
 // A record from before there were prints has no `earlier_test`, so if its sheet has no complete
 // strip, the latest test is in the record before it. Any other record is returned as it is.
 pub fn Enlarger.loaded_after(self, previous: Enlarger) -> Enlarger {
+  claim identical(result, Enlarger { ..self, earlier_test: result.earlier_test })
+  claim result.latest_test()
+    == if @latest_test().is_empty() { previous.latest_test() } else { @latest_test() }
+
   if @latest_test().is_empty() {
     Enlarger { ..self, earlier_test: previous.latest_test() }
   } else {
@@ -324,4 +329,12 @@ pub proof fn a_refused_key_never_acts(before: Enlarger, later: Enlarger, report:
   require before.decide(report) is :refuse(reason) and reason is not :unknown_sequence
   require later == before or later.sequence > before.sequence
   claim later.decide(report) is not :become(_)
+}
+
+// Whatever is reported during a print, and whatever a Print key does, the latest test stays as it
+// is.
+pub proof fn no_print_changes_the_test(before: Enlarger, after: Enlarger, report: Report) {
+  require not before.kinds.is_empty() or report.event is :print(_)
+  require before.decide(report) is :become(next) and after == next
+  claim after.latest_test() == before.latest_test()
 }

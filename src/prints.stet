@@ -63,9 +63,28 @@ pub fn Recipe.kinds(self) -> List<StepKind> {
   kinds
 }
 
+// How much of the print's time these adjustments take from the plain step.
+spec fn time_dodged(adjustments: [Adjustment], total: Tenths) -> Int {
+  adjustments.sum(adjustment => {
+    if adjustment is :dodge(_) and adjustment.time(total) is some(time) { time } else { 0 }
+  })
+}
+
 // Returns each step's time, in the order of `kinds`, or none if T or any step would be under a
 // tenth of a second or over a day.
 pub fn Recipe.times(self, strip_time: Tenths) -> List<Tenths>? {
+  claim if result is some(times) {
+    @correction.total(strip_time) is some(total)
+      and times.size == @adjustments.size + 1
+      and times[0] + time_dodged(@adjustments, total) == total
+      and every at, adjustment in @adjustments { adjustment.time(total) == times[at + 1] }
+  }
+
+  claim (result is not none)
+    == (@correction.total(strip_time) is some(total)
+      and time_dodged(@adjustments, total) < total
+      and every adjustment in @adjustments { adjustment.time(total) is not none })
+
   total = try @correction.total(strip_time)
   var plain: Int = total, adjusted = List<Tenths>()
   for adjustment in @adjustments {
@@ -76,4 +95,26 @@ pub fn Recipe.times(self, strip_time: Tenths) -> List<Tenths>? {
 
   adjusted.insert(0, try Tenths.of(plain))
   adjusted
+}
+
+// The light that the first `steps` steps give to paper that's neither shaded nor burned.
+spec fn untouched_light(kinds: [StepKind], times: [Tenths], steps: Int) -> Int {
+  range_list(0, steps)
+    .sum(step => if kinds.get(step) is some(:plain | :dodge) { times.get(step) else 0 } else { 0 })
+}
+
+// The steps that the timer shows as `plain` or `dodge` add up to exactly T.
+pub proof fn untouched_paper_gets_the_whole_time(recipe: Recipe, strip_time: Tenths) {
+  require recipe.times(strip_time) is not none
+  claim recipe.times(strip_time) is some(times)
+    and recipe.correction.total(strip_time) is some(total)
+    and untouched_light(recipe.kinds(), times, times.size) == total
+
+  if recipe.times(strip_time) is some(times)
+      and recipe.correction.total(strip_time) is some(total) {
+    prove every done in 0..=recipe.adjustments.size {
+      untouched_light(recipe.kinds(), times, done + 1)
+        == times[0] + time_dodged(recipe.adjustments[..done], total)
+    }
+  }
 }

@@ -82,6 +82,19 @@ pub spec fn scales_to(time: Int, numerator: Int, denominator: Int, tenths: Int) 
     and not scales_to_at_least(time, numerator, denominator, tenths + 1)
 }
 
+// A scaled time that reaches some number of tenths reaches every smaller number too.
+proof fn reaches_fewer(time: Int, shift: Shift, tenths: Int, fewer_tenths: Int) {
+  claim if fewer_tenths <= tenths
+      and scales_to_at_least(time, shift.numerator, shift.denominator, tenths) {
+    scales_to_at_least(time, shift.numerator, shift.denominator, fewer_tenths)
+  }
+
+  if 1 <= fewer_tenths <= tenths {
+    power_grows_with_base(2 * fewer_tenths - 1, 2 * tenths - 1, shift.denominator)
+    power_grows_with_base(0, 2, max(-shift.numerator, 0))
+  }
+}
+
 // Returns time × 2^shift to the nearest tenth, which may be 0, or none if that's over `limit`.
 pub fn scale(time: Tenths, shift: Shift, limit: Size) -> Size? {
   require limit <= 2 * max_tenths
@@ -90,6 +103,14 @@ pub fn scale(time: Tenths, shift: Shift, limit: Size) -> Size? {
   }
 
   claim (result is none) == scales_to_at_least(time, shift.numerator, shift.denominator, limit + 1)
+
+  // No other time is the rounded one.
+  claim every tenths in 0..=limit {
+    if scales_to(time, shift.numerator, shift.denominator, tenths) { result == tenths }
+  } by {
+    reaches_fewer(time, shift, result else (limit + 1), tenths + 1)
+    reaches_fewer(time, shift, tenths, (result else limit) + 1)
+  }
 
   Shift { numerator, denominator } = shift
   exact = power(2 * time, denominator).mul(power(2, max(numerator, 0)))
