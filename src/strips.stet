@@ -91,7 +91,6 @@ proof fn reaches_fewer(time: Int, shift: Shift, tenths: Int, fewer_tenths: Int) 
 
   if 1 <= fewer_tenths <= tenths {
     power_grows_with_base(2 * fewer_tenths - 1, 2 * tenths - 1, shift.denominator)
-    power_grows_with_base(0, 2, max(-shift.numerator, 0))
   }
 }
 
@@ -109,7 +108,6 @@ pub fn scale(time: Tenths, shift: Shift, limit: Size) -> Size? {
     if scales_to(time, shift.numerator, shift.denominator, tenths) { result == tenths }
   } by {
     reaches_fewer(time, shift, result else (limit + 1), tenths + 1)
-    reaches_fewer(time, shift, tenths, (result else limit) + 1)
   }
 
   Shift { numerator, denominator } = shift
