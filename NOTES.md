@@ -26,6 +26,7 @@ A print is a sheet whose strips are its steps, so rules 2 to 6 hold for it too.
 - A sheet never expires, and nor does a key press. One that's made while the controller is down takes effect when it's back, unless the timer has been switched off.
 - A key that a timer takes before it has heard any order does nothing, unless that enlarger has never had a sheet.
 - If a lamp-off report arrives after the news of a reboot, and before Redo or Cancel, the strip counts as complete.
+- The version before prints didn't keep a test once another sheet was started. If its data ends with a sheet that has no complete strip, the test before that is taken from the log's older records. If that version had already compacted those away, there's no test to print from.
 - The controller keeps up to 10,000 enlargers, each from its first Start, and never forgets one. Names are case-sensitive.
 - If the data folder is lost, cut short or restored from a backup, sequence numbers and sheets go back. A timer that has stayed on gets `unknown-sequence`, but one that has been switched off gets no warning. The cure is to switch every timer off and on, and cancel its sheet.
 - The exit code is 0 after SIGTERM, 2 for a bad option, 3 if another server has the data, 4 if the data is damaged other than at its end, and 1 for any other failure.

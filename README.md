@@ -1,10 +1,10 @@
 # Darkroom timer server
-A UDP controller that runs f-stop test strips on a darkroom's enlarger timers. It copes with lost and repeated packets, timers that reboot, and its own restarts.
+A UDP controller that runs f-stop test strips on a darkroom's enlarger timers, and then the print from the chosen strip. It copes with lost and repeated packets, timers that reboot, and its own restarts.
 
     stet build
     tmp/main --listen 127.0.0.1:7300 --data data
 
-For real timers, listen on the machine's address on the darkroom's network. There's no sign-in, so keep that network private. The folder `data` holds each enlarger's progress.
+For real timers, listen on the machine's address on the darkroom's network. There's no sign-in, so keep that network private. The folder `data` holds each enlarger's progress and latest test. Data from before there were prints still opens, but that version can't read what this one saves, so copy the folder first if you may go back.
 
 You can play a timer from bash. This starts three strips from 8 seconds, a third of a stop apart:
 
@@ -27,25 +27,51 @@ Each datagram is one line of at most 512 bytes. The printer's dials and keys are
 | Event | It means |
 |-|-|
 | `poll` | There's nothing new. |
-| `start BASE INCREMENT STRIPS` | Begin a sheet, and expose its first strip. BASE is in seconds, to a tenth. INCREMENT is in stops, as `1/3` or `0.25`. STRIPS is 1 to 100. |
+| `start BASE INCREMENT STRIPS` | Begin a test sheet, and expose its first strip. BASE is in seconds, to a tenth. INCREMENT is in stops, as `1/3` or `0.25`. STRIPS is 1 to 100. |
+| `print STRIP …` | Begin a print from that strip of the latest test, and expose its first step. See Prints, below. |
 | `off` | The exposure ran its full time, and the lamp is off. |
 | `press` | The paper has been moved, so expose the next strip. |
 | `redo` | Expose the interrupted strip again, for its whole time. |
 | `cancel` | Give up this sheet. |
+
+Keys don't expire. One that's pressed while the controller is down takes effect when it's back, and the timer takes no other key meanwhile. Switching the timer off withdraws it. If it had already got through, the lamp still stays off, and an exposure that it asked for shows as `interrupted`.
 
 ### Replies: `NAME SEQUENCE ORDER #TAG`
 Each new order has the next sequence number. Strips count from 0.
 
 | Order | It means |
 |-|-|
-| `idle`, `finished` | There's no sheet, or its last strip is complete. Start begins another. |
+| `idle`, `finished` | There's no sheet, or its last strip is complete. Start or Print begins another. |
 | `expose STRIP STRIPS SECONDS BOOT` | Light the lamp for that long. |
 | `wait STRIP STRIPS SECONDS` | That strip is next, once the printer moves the paper and presses the button. |
 | `interrupted STRIP STRIPS SECONDS` | The timer rebooted, and that strip may have had none, some or all of its light. The printer chooses Redo or Cancel. If it had all of it, cap the lens and press Redo. |
 
 Two replies aren't orders, and quote the report's own SEQUENCE:
 - `later` means that the controller's disk is failing. The timer goes on repeating its report.
-- `refused REASON` means that the report did nothing. A timer that heeds it, by rules 2 and 5, goes back to `poll`. REASON is `bad-settings`, `wrong-key`, `unknown-sequence` or `too-many-enlargers`.
+- `refused REASON` means that the report did nothing. A timer that heeds it, by rules 2 and 5, goes back to `poll`. REASON is `bad-settings`, `no-such-strip`, `wrong-key`, `unknown-sequence` or `too-many-enlargers`.
+
+### Prints: `print STRIP [plus STOPS | minus STOPS] [dodge STOPS | burn STOPS]...`
+STRIP is a complete strip of this enlarger's latest test sheet, whether that was finished or cancelled. A new test only becomes the latest when its first strip is complete, and no print changes it. STOPS is written as an INCREMENT is. There may be up to 12 dodges and burns in all, in any order.
+
+| What | How long it lasts |
+|-|-|
+| The print's time, T | The strip's time. With `plus` or `minus`, that × 2^STOPS or 2^−STOPS, rounded. |
+| A dodge | T − (T × 2^−STOPS, rounded) |
+| A burn | (T × 2^STOPS, rounded) − T |
+| The plain step | T less all of the dodges |
+
+Rounding is to the nearest tenth of a second, with halves going up.
+
+A print is a sheet whose strips are its steps, so what this page says of a sheet's orders and keys holds for it too. Print lights the plain step at once. The dodges and burns follow in the order given, and each waits for `press`, so that the printer can get a card in place. During a print, `expose`, `wait` and `interrupted` end in one more word, before any tag: `plain`, `dodge` or `burn`. Once the test above has finished:
+
+    timer left 7 6 print 2 plus 1/6 burn 1/2 dodge 1/3    # left 7 expose 0 3 11.3 7 plain
+    timer left 7 7 off                                    # left 8 wait 1 3 5.9 burn
+
+Print's SEQUENCE is judged as any key's is. Then the first of these that fits applies:
+1. While a sheet or print is under way, it's treated as Start is.
+2. `bad-settings` if it isn't in the form above, or STRIP isn't a whole number from 0 to 99.
+3. `no-such-strip` if the latest test has no such complete strip, or there's no test.
+4. `bad-settings` if T or any step would be under 0.1 seconds or over a day.
 
 ### What a timer must do
 It needs to remember nothing through a reboot.
@@ -56,13 +82,16 @@ It needs to remember nothing through a reboot.
 5. Pick a TAG that it has never used before when it starts, and another for each key that it takes. Put the latest in every report, and ignore a reply that doesn't have it.
 
 ## What's proved
-These hold for any report, from when its datagram has been read until the reply is put into words.
-- A strip's time is exactly base × 2^(n × increment), to the nearest tenth, and is never shorter than the one before.
+These hold for any report, from when its datagram has been read until the reply is put into words. A sheet is a test or a print, and a print's strips are its steps.
+- A test strip's time is exactly base × 2^(n × increment), to the nearest tenth, and is never shorter than the one before.
+- A print's T, dodges and burns are exactly as the table above gives them, and its plain step and dodges add up to exactly T. The plain step is first, and the rest are in the order given. Each order names its step's kind, and a test's orders name none.
+- A print is only made from a complete strip of the latest test. That test only changes when a test sheet's strip is completed, and is then just that sheet's complete strips. So no print changes it, and nor does a Start that's cancelled before then.
+- A Print that answers the standing order begins a print unless one of the four cases above fits or the disk fails, and a refusal gives the reason of the first that fits.
 - A strip is completed exactly when the boot that was told to expose it reports the lamp off for that exposure, unless the printer has chosen Redo or Cancel since, or the disk fails. No other report moves a sheet's place.
 - An order to expose, to wait or to choose after an interruption is for the first strip that isn't complete, and for that strip's time. Only the right key, in answer to the standing order, makes a new order to expose. For an interrupted strip, that key is Redo.
 - Cancel, in answer to the standing order, always gives up a sheet that's under way, unless the disk fails. Nothing else gives one up. If another boot answers an order to expose in any other way, the strip is interrupted.
 - Each new order has the next sequence number, and a report that has been acted on does nothing if it comes again.
-- A key that answers an older order does nothing. One that answers the standing order gets a new order, a refusal or `later`. A refusal changes nothing, and quotes the report's own SEQUENCE. A key that's refused as `wrong-key` or `bad-settings` does nothing if it comes again. `poll` and `off` are only refused for a number that the controller hasn't reached.
+- A key that answers an older order does nothing. One that answers the standing order gets a new order, a refusal or `later`. A refusal changes nothing, and quotes the report's own SEQUENCE. A key that's refused as `wrong-key`, `bad-settings` or `no-such-strip` does nothing if it comes again. `poll` and `off` are only refused for a number that the controller hasn't reached.
 - Every reply has its report's TAG.
 - An enlarger changes, and its timer hears of that, only after the write-ahead log has said that the change is saved. No report changes another enlarger, and nothing changes or forgets one between reports.
 - No order is given while the log says that it's in doubt about what a restart would find. The reply is `later` exactly when the log is in doubt, or fails to save.
@@ -75,6 +104,7 @@ The proofs take the word of the log, which is Stet's server/wal, and of the sock
 - The server would end if an enlarger reached 2^56 orders, sooner than use a number twice.
 
 ## What's only tested
-- That a restart loads what was saved, and so resumes at the right strip, and that compacting the log keeps every enlarger. Simulations kill the server, cut its power and break its disk.
-- That the timers' rules are enough. With the first four, the paper gets each strip once and in order, unless the printer chooses Redo, and no sheet gets stuck. With the fifth too, a key that a timer has given up never takes effect, and a timer never shows an order that had been replaced before it started. The tests' timers keep just those rules, and reboot. Their printers cancel, press wrong keys and run a second sheet. The network loses, copies and reorders datagrams, brings back old ones, and gives each timer the others' replies. The club's own timers have to keep those rules too, since the controller can't stop the network from copying a reply.
-- Reading and writing the datagrams, that each reply goes to the report's sender, the limits on sizes, and the exit codes.
+- That a restart loads what was saved, and so resumes at the right strip or step with the same latest test, and that compacting the log keeps every enlarger. Simulations kill the server, cut its power and break its disk.
+- That the latest test is found in a log that the version before prints wrote.
+- That the timers' rules are enough. With the first four, the paper gets each strip once and in order, unless the printer chooses Redo, and no sheet gets stuck. With the fifth too, a key that a timer has given up never takes effect, and a timer never shows an order that had been replaced before it started. The tests' timers keep just those rules, and reboot. Their printers cancel, press wrong keys, and run two tests and two prints. The network loses, copies and reorders datagrams, brings back old ones, and gives each timer the others' replies. The club's own timers have to keep those rules too, since the controller can't stop the network from copying a reply.
+- Reading and writing the datagrams, including whether a Print is in the right form, that each reply goes to the report's sender, the limits on sizes, and the exit codes.
