@@ -111,9 +111,13 @@ pub fn scale(time: Tenths, shift: Shift, limit: Size) -> Size? {
   }
 
   Shift { numerator, denominator } = shift
-  exact = power(2 * time, denominator).mul(power(2, max(numerator, 0)))
-  divisor = power(2, max(-numerator, 0))
-  if power(2 * limit + 1, denominator).mul(divisor).compare(exact) <= 0 { return none }
+  doublings = max(numerator, 0)
+  halvings = max(-numerator, 0)
+
+  // Only whole numbers are compared with this, so dropping its fraction changes no answer.
+  exact = power(2 * time, denominator).mul(power(2, doublings)).shr(halvings)
+  proof powers_agree(2, halvings)
+  if power(2 * limit + 1, denominator).compare(exact) <= 0 { return none }
 
   var reached = 0, too_long = limit + 1
   while too_long - reached > 1 {
@@ -122,7 +126,7 @@ pub fn scale(time: Tenths, shift: Shift, limit: Size) -> Size? {
     invariant not scales_to_at_least(time, numerator, denominator, too_long)
 
     middle = (reached + too_long) / 2
-    if power(2 * middle - 1, denominator).mul(divisor).compare(exact) <= 0 {
+    if power(2 * middle - 1, denominator).compare(exact) <= 0 {
       reached = middle
     } else {
       too_long = middle
