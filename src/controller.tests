@@ -260,6 +260,7 @@ test "a late order can't ask for the paper to be moved when its strip was interr
 
 test "lamp off comes before the record, and the record before the next exposure" (seed: u64)
     with Timers = Darkroom(seed, bad_day, uses_tags: each(true, false)), Journal = FakeJournal {} {
+  set_time_limit(120s)
   while not Timers.is_finished() {
     var controller = Journal.restart()
     controller.serve()
