@@ -1,6 +1,6 @@
 # Notes
 ## Open questions
-None.
+- **Should Drop be able to take out a dodge?** The ticket for Drop asks for any waiting step, though its cases only drop burns. A dodge's time is part of T, so without it the whole print would be too light, against rule 7, which that ticket doesn't name. So Drop is refused at a dodge, as `wrong-key`. To allow it, rule 7 needs an exception, or the dodge's time needs somewhere to go.
 
 ## Rules that must always hold
 1. A test sheet's strip n, counting from 0, gets the base time × 2^(n × increment), to the nearest tenth of a second, and never less than the strip before it.
@@ -12,6 +12,9 @@ None.
 7. A print's plain step and dodges add up to exactly its time, T. A dodge lasts T − (T × 2^−STOPS, rounded), and a burn lasts (T × 2^STOPS, rounded) − T. Rounding is exact, to the nearest tenth of a second, with halves going up.
 8. I only ever print from a strip that was complete, and no print, whether finished, cancelled or refused, changes the test that I print from.
 9. After any restart, my print goes on at its first step that isn't complete, and no repeated command exposes a step twice.
+10. Drop never lights the lamp.
+11. One press of Drop takes out one step at most, however often its report arrives.
+12. A step that I've dropped is still gone after any restart.
 
 A print is a sheet whose strips are its steps, so rules 2 to 6 hold for it too.
 
@@ -22,6 +25,7 @@ A print is a sheet whose strips are its steps, so rules 2 to 6 hold for it too.
 - A sheet is refused at Start if any of its strips would take over a day.
 - A print's limit of a day is on T and on each step by itself, so T and a burn may come to more. T is judged once it's rounded, so half of 0.1 seconds is allowed.
 - Start and Print are refused while a sheet is under way, so that a slip can't lose the printer's place. Cancel first.
+- Drop only takes out a burn that's waiting for its press. The later steps move up one place and keep their times, and the print is finished if none is left.
 - A strip that a timer's reboot interrupts waits for Redo or Cancel, since nobody can tell how much light it got. An ordinary button press won't expose it again.
 - A sheet never expires, and nor does a key press. One that's made while the controller is down takes effect when it's back, unless the timer has been switched off.
 - A key that a timer takes before it has heard any order does nothing, unless that enlarger has never had a sheet.
