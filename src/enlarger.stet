@@ -18,6 +18,7 @@ pub type Event =
   | print(Recipe?)  // So is this.
   | press           // The printer has moved the paper.
   | redo            // The printer wants an interrupted strip exposed again.
+  | drop            // The printer no longer wants the print's waiting step.
   | cancel
 
 pub data Report { boot: Boot, sequence: Size, event: Event }
@@ -189,7 +190,7 @@ pub fn Enlarger.decide(self, report: Report) -> Decision {
       and recipe.times(strip_time) is not none
     :press => @phase is :waiting
     :redo => @phase is :interrupted(_)
-    :poll | :lamp_off | :cancel => false
+    :poll | :lamp_off | :drop | :cancel => false
   }
 
   claim (result is :become(next) and next.phase is :exposing(_))
@@ -255,6 +256,8 @@ pub fn Enlarger.decide(self, report: Report) -> Decision {
     (:idle | :finished, :start(plan)) => @start_test(plan, report.boot)
     (:idle | :finished, :print(recipe)) => @start_print(recipe, report.boot)
     (:waiting, :press) | (:interrupted(_), :redo) => @enter(:exposing(report.boot))
+    // A dodge can't be dropped, since its time is part of what the whole print needs.
+    (:waiting, :drop) if @next_strip().kind is some(:burn) => @drop_step()
     else => :refuse(:wrong_key)
   }
 }
@@ -285,6 +288,16 @@ fn Enlarger.complete_strip(self) -> Decision {
   completed = @completed + 1
   phase: Phase = if completed == @times.size { :finished } else { :waiting }
   :become(Enlarger { ..self, sequence: @next_sequence(), phase, completed })
+}
+
+fn Enlarger.drop_step(self) -> Decision {
+  proved require @completed < @times.size and @is_print()
+
+  var times = @times, kinds = @kinds
+  times.remove(@completed)
+  kinds.remove(@completed)
+  phase: Phase = if @completed == times.size { :finished } else { :waiting }
+  :become(Enlarger { ..self, sequence: @next_sequence(), phase, times, kinds })
 }
 
 fn Enlarger.start_test(self, plan: Plan?, boot: Boot) -> Decision {

@@ -35,7 +35,7 @@ test "a reboot between strips costs nothing" {
 
 test "after a reboot during a strip, only Redo exposes it again" {
   var enlarger = exposing()
-  expect enlarger.apply(8, 1, each(Event.poll, :lamp_off, :press)) == :interrupted(first)
+  expect enlarger.apply(8, 1, each(Event.poll, :lamp_off, :press, :drop)) == :interrupted(first)
   expect enlarger.decide(Report { boot: 8, sequence: 2, event: :press }) is :refuse(:wrong_key)
   expect enlarger.apply(8, 2, :redo) == :expose(first, 8)
   expect enlarger.decide(Report { boot: 7, sequence: 1, event: :lamp_off }) is :stay
@@ -55,7 +55,7 @@ test "a late poll from an earlier boot doesn't interrupt a strip" {
 
 test "only Cancel works while the lamp is on" {
   var enlarger = exposing()
-  event = each(Event.press, :redo, :start(plan))
+  event = each(Event.press, :redo, :drop, :start(plan))
   expect enlarger.decide(Report { boot: 7, sequence: 1, event }) is :refuse(:wrong_key)
   expect enlarger.apply(7, 1, :cancel) == :idle
   expect enlarger.decide(Report { boot: 7, sequence: 1, event: :lamp_off }) is :stay

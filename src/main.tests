@@ -366,3 +366,76 @@ test "enlargers that print at the same time each print from their own test" {
     expect send("e2 7 0 print 0") == "e2 0 refused no-such-strip"
   })
 }
+
+test "a printer drops burns from prints, through copies, restarts and a reboot" {
+  with_server(() => {
+    // There's no sheet, and then a test sheet.
+    expect send("right 5 0 drop") == "right 0 refused wrong-key"
+    expect send("right 5 0 start 10 1 2") == "right 1 expose 0 2 10.0 5"
+    expect send("right 5 1 off") == "right 2 wait 1 2 20.0"
+    expect send("right 5 2 drop") == "right 2 refused wrong-key"
+    expect send("right 5 2 press") == "right 3 expose 1 2 20.0 5"
+    expect send("right 5 3 off") == "right 4 finished"
+
+    // Not while the lamp is lit. Then the first burn goes, and a copy of that key does nothing.
+    expect send("right 5 4 print 1 burn 1 burn 1/2 dodge 1/3 burn 1/3")
+      == "right 5 expose 0 5 15.9 5 plain"
+    expect send("right 5 5 drop") == "right 5 refused wrong-key"
+    expect send("right 5 5 off") == "right 6 wait 1 5 20.0 burn"
+    expect send("right 5 6 drop #9") == "right 7 wait 1 4 8.3 burn #9"
+    expect send("right 5 6 drop #9") == "right 7 wait 1 4 8.3 burn #9"
+
+    // The timer reboots during the next burn.
+    restart()
+    expect send("right 5 7 poll") == "right 7 wait 1 4 8.3 burn"
+    expect send("right 5 7 press") == "right 8 expose 1 4 8.3 5 burn"
+    expect send("right 6 8 drop") == "right 9 interrupted 1 4 8.3 burn"
+    expect send("right 6 9 drop") == "right 9 refused wrong-key"
+    expect send("right 6 9 redo") == "right 10 expose 1 4 8.3 6 burn"
+
+    // Dropping the last step finishes the print.
+    expect send("right 6 10 off") == "right 11 wait 2 4 4.1 dodge"
+    expect send("right 6 11 press") == "right 12 expose 2 4 4.1 6 dodge"
+    expect send("right 6 12 off") == "right 13 wait 3 4 5.2 burn"
+    expect send("right 6 13 drop") == "right 14 finished"
+
+    // After two in a row, the test is still there to print from.
+    expect send("right 6 14 print 0 burn 1 burn 2") == "right 15 expose 0 3 10.0 6 plain"
+    expect send("right 6 15 off") == "right 16 wait 1 3 10.0 burn"
+    expect send("right 6 16 drop") == "right 17 wait 1 2 30.0 burn"
+    expect send("right 6 17 drop") == "right 18 finished"
+    restart()
+    expect send("right 6 18 print 1") == "right 19 expose 0 1 20.0 6 plain"
+  })
+}
+
+test "a dodge can't be dropped, so the print still gets its whole time" {
+  with_server(() => {
+    _ = send("left 7 0 start 8 1 1")
+    _ = send("left 7 1 off")
+    expect send("left 7 2 print 0 burn 1 dodge 2 burn 2") == "left 3 expose 0 4 2.0 7 plain"
+    expect send("left 7 3 off") == "left 4 wait 1 4 8.0 burn"
+    expect send("left 7 4 drop") == "left 5 wait 1 3 6.0 dodge"
+    expect send("left 7 5 drop #3") == "left 5 refused wrong-key #3"
+    expect send("left 7 5 press") == "left 6 expose 1 3 6.0 7 dodge"
+    expect send("left 7 6 off") == "left 7 wait 2 3 24.0 burn"
+
+    // A late copy of the refused key doesn't take the burn.
+    expect send("left 7 5 drop #3") == "left 7 wait 2 3 24.0 burn #3"
+  })
+}
+
+test "Drop's number is judged first, and it can't touch a burn that's lit or cancelled" {
+  with_server(() => {
+    _ = send("left 7 0 start 8 1 1")
+    _ = send("left 7 1 off")
+    _ = send("left 7 2 print 0 burn 1 burn 2")
+    expect send("left 7 3 off") == "left 4 wait 1 3 8.0 burn"
+    expect send("left 7 5 drop") == "left 5 refused unknown-sequence"
+    expect send("left 7 3 drop") == "left 4 wait 1 3 8.0 burn"
+    expect send("left 7 4 press") == "left 5 expose 1 3 8.0 7 burn"
+    expect send("left 7 5 drop") == "left 5 refused wrong-key"
+    expect send("left 7 5 cancel") == "left 6 idle"
+    expect send("left 7 6 drop") == "left 6 refused wrong-key"
+  })
+}

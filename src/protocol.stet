@@ -49,6 +49,7 @@ fn parse_event(words: [Str]) -> Event? {
     ["print", ..] => :print(parse_recipe(words[1..]))
     ["press"] => :press
     ["redo"] => :redo
+    ["drop"] => :drop
     ["cancel"] => :cancel
     else => none
   }

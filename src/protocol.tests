@@ -11,7 +11,7 @@ test "a report names its enlarger, its boot and the order that it answers" {
 }
 
 test "a tag may end any report, and changes nothing else in it" (tag: Tag) {
-  line = "left 7 3 {each("poll", "off", "start 8 1/3 5", "start", "print 1 burn 1", "print", "press", "redo", "cancel")}"
+  line = "left 7 3 {each("poll", "off", "start 8 1/3 5", "start", "print 1 burn 1", "print", "press", "redo", "drop", "cancel")}"
   plain = parse(line) else panic("{line} isn't a report")
   expect plain.tag is none
   expect parse("{line} #{tag}\n") == Message { ..plain, tag }
@@ -82,6 +82,11 @@ test "a print's stops have an increment's limits" {
 test "a print in any other form has bad settings" {
   rest = each("1", "plus 1 plus 1", "plus 1 minus 1", "burn 1 plus 1", "burn 1 1", "Burn 1", "#x")
   expect event_of("print 0 {rest}") == :print(none)
+}
+
+test "Drop has no words after it" {
+  expect event_of("drop") == :drop
+  expect event_of("drop {each("1", "burn", "1 #9")}") is none
 }
 
 test "anything else isn't a report" {
