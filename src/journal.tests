@@ -62,6 +62,11 @@ test "compacting keeps an enlarger in any phase" {
     started(strips: 1).after(7, :lamp_off),
     started(strips: 1).after(7, :lamp_off).after(7, :print(recipe)).after(7, :lamp_off),
     started(strips: 1).after(7, :lamp_off).after(7, :print(recipe)).after(7, :cancel),
+    started(strips: 1)
+      .after(7, :lamp_off)
+      .after(7, :print(recipe))
+      .after(7, :lamp_off)
+      .after(7, :drop),
   )
 
   var enlargers = Map<Name, Enlarger>()

@@ -143,7 +143,8 @@ test "a sheet waits a year for its next strip, and for a timer at a new address"
   })
 }
 
-// A test of two strips and then a print of two steps, as each report and the order that it gets.
+// A test of two strips, a print of two steps, and a print whose two burns are dropped, as each
+// report and the order that it gets.
 const sheet = [
   ("left 7 0 start 8 1 2", "left 1 expose 0 2 8.0 7"),
   ("left 7 1 off", "left 2 wait 1 2 16.0"),
@@ -153,6 +154,10 @@ const sheet = [
   ("left 7 5 off", "left 6 wait 1 2 12.0 dodge"),
   ("left 7 6 press", "left 7 expose 1 2 12.0 7 dodge"),
   ("left 7 7 off", "left 8 finished"),
+  ("left 7 8 print 0 burn 1 burn 2", "left 9 expose 0 3 8.0 7 plain"),
+  ("left 7 9 off", "left 10 wait 1 3 8.0 burn"),
+  ("left 7 10 drop", "left 11 wait 1 2 24.0 burn"),
+  ("left 7 11 drop", "left 12 finished"),
 ]
 
 test "a restart at any step gives the same order under the same number" {
@@ -199,7 +204,7 @@ test "a step that can't be saved is put off until the disk works" {
 
     power_loss()
     start([])
-    expect send("left 7 0 poll") == "left 8 finished"
+    expect send("left 7 0 poll") == "left 12 finished"
   })
 }
 
@@ -236,7 +241,7 @@ test "whatever fails, an order that a timer has heard is never taken back" {
     power_loss()
     start([])
     udp_connect_to("new socket", 8090)
-    expect write_bytes("new socket", "left 7 0 poll", 1s).bytes() == "left 8 finished\n"
+    expect write_bytes("new socket", "left 7 0 poll", 1s).bytes() == "left 12 finished\n"
   })
 }
 
@@ -437,5 +442,35 @@ test "Drop's number is judged first, and it can't touch a burn that's lit or can
     expect send("left 7 5 drop") == "left 5 refused wrong-key"
     expect send("left 7 5 cancel") == "left 6 idle"
     expect send("left 7 6 drop") == "left 6 refused wrong-key"
+  })
+}
+
+test "copies of a Drop that arrive at the same time take out one step between them" {
+  with_server(() => {
+    for (report, _) in sheet[..10] { _ = send(report) }
+
+    orders = simulate(only: [], () => tasks.map_index(3, i => {
+      udp_connect_to("socket {i}", 8090)
+      write_bytes("socket {i}", "left 7 10 drop", 1s).bytes().utf8_lossy()
+    }))
+
+    for order in orders { expect order == "left 11 wait 1 2 24.0 burn\n" }
+  })
+}
+
+// The version before Drop wrote this log, and stopped after the plain step of
+// `print 0 burn 1 dodge 2`, from a strip of 8 seconds.
+const log_before_drop = embed "golden/before_drop/"
+
+test "a burn can be dropped from a print that the version before Drop began" {
+  with_server(() => {
+    send_sigterm()
+    for (name, contents) in log_before_drop { write_file("data/{name}", contents) }
+
+    start([])
+    expect send("left 7 4 poll") == "left 4 wait 1 3 8.0 burn"
+    expect send("left 7 4 drop") == "left 5 wait 1 2 6.0 dodge"
+    restart()
+    expect send("left 7 5 press") == "left 6 expose 1 2 6.0 7 dodge"
   })
 }

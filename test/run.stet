@@ -68,6 +68,22 @@ fn run_largest_print(socket: net.Socket) {
   if order != "{name} 226 finished" { panic("got {order}") }
 }
 
+// This print has the most steps that can be dropped, and each Drop is the longest report.
+fn drop_every_burn(socket: net.Socket) {
+  name = "n".repeat(32)
+  boot = u64.max_value()
+  tag = u64.max_value()
+  _ = send(socket, "{name} {boot} 226 print 0{" burn 1".repeat(12)}")
+  check(socket, "{name} {boot} 227 off", "{name} 228 wait 1 13 80000.0 burn")
+  for dropped in 1..=12 {
+    report = "{name} {boot} {227 + dropped} drop #{tag}".pad_end(512)
+    order = if dropped < 12 { "wait 1 {13 - dropped} 80000.0 burn" } else { "finished" }
+    for _ in 0..2 {
+      check(socket, report, "{name} {228 + dropped} {order} #{tag}")
+    }
+  }
+}
+
 fn main() {
   port = settings.port("PORT") else panic("PORT isn't set")
   killed = start_server(port)
@@ -83,6 +99,7 @@ fn main() {
   server = start_server(port)
   check(socket, "extra 7 0 start 8 1 2", "extra 0 refused too-many-enlargers")
   run_largest_print(socket)
+  drop_every_burn(socket)
   check(socket, "e1 7 2 press", "e1 3 expose 1 100 8.5 7")
   for n in 2..max_enlargers { check(socket, "e{n} 7 1 poll", "e{n} 1 expose 0 100 8.0 7") }
 
