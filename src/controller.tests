@@ -142,6 +142,74 @@ test "a printer who presses the key that the display asks for is never refused" 
   for printer in Timers.printers { check_paper(printer.timer) }
 }
 
+// Each of this print's steps has a different time, by which a test can tell them apart.
+const print_with_burns = Sheet {
+  start_key: "print 0 burn 1 burn 1/2 dodge 1/3 burn 1/3 burn 1/6",
+  times: ["0.8", "1.0", "0.4", "0.2", "0.3", "0.1"],
+  kinds: ["plain", "burn", "burn", "dodge", "burn", "burn"],
+}
+
+const day_of_burns = [Sheet { start_key: "start 1 1 1", times: ["1.0"] }, print_with_burns]
+
+// Counts the presses of a key that answered those orders. One that was given up doesn't count,
+// unless the timer has no tags, since it may then have taken effect.
+fn Timer.presses(self, key: Str, display: Str, from: Int, before: Int) -> Int {
+  @keys.count(press => {
+    press.key == key
+      and press.display == display
+      and from <= press.sequence < before
+      and not (@uses_tags and @given_up.has(press))
+  })
+}
+
+// Judges that print only by the light that fell on it, and the keys that were pressed. If the timer
+// has tags and never reboots, each Drop that isn't refused takes out exactly one burn.
+fn check_drops(timer: Timer) {
+  Sheet { start_key, times, kinds } = print_with_burns
+  var next = 0, since = 0
+  for lighting in timer.paper.filter(lighting => lighting.kind is not none) {
+    expect timer.keys.any(press => {
+      press.boot == lighting.boot
+        and press.sequence == lighting.sequence - 1
+        and ["press", "redo", start_key[..]].has(press.key)
+    })
+
+    step = times.find(lighting.time) else panic("nobody set {lighting.time}")
+    expect lighting.kind == kinds[step]
+    if step < next {
+      expect step == next - 1 and timer.presses("redo", "interrupted", since, lighting.sequence) > 0
+    }
+
+    check_left_out(timer, kinds[min(next, step)..step], since, lighting.sequence)
+    next = step + 1
+    since = lighting.sequence
+  }
+
+  check_left_out(timer, kinds[next..], since, Int.max_value())
+}
+
+fn check_left_out(timer: Timer, kinds: [Text], from: Int, before: Int) {
+  drops = timer.presses("drop", "wait", from, before)
+  expect kinds.all(kind => kind == "burn")
+  expect if timer.uses_tags and timer.boot == 1 { kinds.size == drops } else { kinds.size <= drops }
+}
+
+test "whatever fails, a print only loses a burn for each press of Drop" (seed: u64)
+    with Timers = Darkroom(
+      seed,
+      Hazards { ..bad_day, reboot: each(0, 4), drop: 40 },
+      uses_tags: each(true, false),
+      to_run: day_of_burns,
+    ),
+      Journal = FakeJournal { rng: random.new(seed), failure_percent: 20 } {
+  while not Timers.is_finished() {
+    var controller = Journal.restart()
+    controller.serve()
+  }
+
+  for printer in Timers.printers { check_drops(printer.timer) }
+}
+
 fn Timer.has_given_up(self, message: Message) -> Bool {
   @given_up.any(press => {
     sent = protocol.parse("{@name} {press.boot} {press.sequence} {press.key}")
@@ -151,7 +219,7 @@ fn Timer.has_given_up(self, message: Message) -> Bool {
 
 // The printer takes it that the key did nothing, and goes on to other keys or opens the easel.
 test "a key that a timer has given up never takes effect, before or afterward" (seed: u64)
-    with Timers = Darkroom(seed, Hazards { ..bad_day, cancel: each(0, 2) }),
+    with Timers = Darkroom(seed, Hazards { ..bad_day, cancel: each(0, 2), drop: each(0, 20) }),
       Journal = FakeJournal { rng: random.new(seed), failure_percent: 20 } {
   while not Timers.is_finished() {
     var controller = Journal.restart()
@@ -306,19 +374,22 @@ test "a broken socket ends the server"
 
 type UpToThree = Int where 0 <= it <= 3
 type Few = Int where 1 <= it <= 3
+type Adjustment = dodge | burn(stops: Few)
+type Adjustments = List<Adjustment> where it.size <= 4
 
 // With `run`, the printer does what the display asks for, that many times over.
 type Action =
   | start(seconds: Few, strips: Few)
-  | print(strip: UpToThree, dodges: UpToThree)
+  | print(strip: UpToThree, adjustments: Adjustments)
   | run(Few)
+  | drop
   | cancel
   | reboot
   | restart
 
 type Actions = List<Action> where it.size <= 40
 
-// A printer's notebook, written from the ticket. Strips are a stop apart, and so is each dodge.
+// A printer's notebook, written from the ticket. Strips are a stop apart, and each dodge is a stop.
 data Notebook {
   test: List<Int> = [],           // the times of the latest test's complete strips
   steps: List<(Int, Text)> = [],  // the sheet's times, each with the word that ends its order
@@ -350,9 +421,17 @@ fn Notebook.note(edit self, event: Str) -> Text {
     ("print", _) if is_free => {
       total = @test.get(numbers[0]) else return "refused no-such-strip"
       var steps = List<(Int, Text)>()
-      for _ in numbers[1..] { steps.push((total - (total + 1) / 2, " dodge")) }
+      for at, stops in numbers[1..] {
+        steps.push(
+          if words[2 + 2 * at] == "dodge" {
+            (total - (total + 1) / 2, " dodge")
+          } else {
+            ((total << stops) - total, " burn")
+          }
+        )
+      }
 
-      plain = total - steps.sum(((time, _)) => time)
+      plain = total - steps.sum(((time, word)) => if word == " dodge" { time } else { 0 })
       if plain < 1 { return "refused bad-settings" }
       steps.insert(0, (plain, " plain"))
       return @begin(steps)
@@ -365,6 +444,10 @@ fn Notebook.note(edit self, event: Str) -> Text {
     ("poll", "expose") => @display = "interrupted"  // The test only polls after a reboot.
     ("poll" | "off", _) => {}
     ("press", "wait") | ("redo", "interrupted") => @display = "expose"
+    ("drop", "wait") if @steps[@done].1 == " burn" => {
+      @steps.remove(@done)
+      if @done == @steps.size { @display = "finished" }
+    }
     ("cancel", _) if not is_free => @display = "idle"
     else => return "refused wrong-key"
   }
@@ -379,14 +462,35 @@ fn Controller.compare(edit self, edit notebook: Notebook, event: Str) {
   expect @reply_to(report) == reply
 }
 
-test "tests and prints in any order agree with a printer's notebook" (actions: Actions)
-    with Journal = FakeJournal {} {
+test "tests and prints in any order agree with a printer's notebook" (
+  actions: Actions,
+  keyed: Adjustments,
+) with Journal = FakeJournal {} {
   var controller = Controller {}, notebook = Notebook {}
-  for action in actions + [:cancel, :print(0, 0), :cancel, :print(1, 1), :cancel, :print(2, 0)] {
+
+  // Random actions seldom get as far as a print's `wait`, so half of the runs begin at one.
+  opening: List<Action> = if each(false, true) {
+    [:start(1, 1), :run(1), :print(0, keyed), :run(1)]
+  } else {
+    []
+  }
+
+  ending: List<Action> = [
+    :cancel,
+    :print(0, []),
+    :cancel,
+    :print(1, [:dodge]),
+    :cancel,
+    :print(2, []),
+  ]
+  for action in opening + actions + ending {
     match action {
       :start(seconds, strips) => controller.compare(edit notebook, "start {seconds} 1 {strips}")
-      :print(strip, dodges) =>
-        controller.compare(edit notebook, "print {strip}{" dodge 1".repeat(dodges)}")
+      :print(strip, adjustments) => {
+        words =
+          adjustments.map(step => if step is :burn(stops) { " burn {stops}" } else { " dodge 1" })
+        controller.compare(edit notebook, "print {strip}{words.join("")}")
+      }
       :run(turns) => for _ in 0..turns {
         event = match notebook.display {
           "wait" => "press"
@@ -396,6 +500,7 @@ test "tests and prints in any order agree with a printer's notebook" (actions: A
 
         controller.compare(edit notebook, event)
       }
+      :drop => controller.compare(edit notebook, "drop")
       :cancel => controller.compare(edit notebook, "cancel")
       :reboot => {
         notebook.boot += 1

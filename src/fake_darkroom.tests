@@ -12,8 +12,8 @@ const max_run_ms = 3_600_000
 
 pub data Sheet { start_key: Text, times: List<Text>, kinds: List<Text> = [] }
 
-// Every printer runs these in turn, and starts one again after cancelling it. Each has a
-// different number of strips, by which a test can tell them apart.
+// Unless it's given others, every printer runs these in turn, and starts one again after
+// cancelling it. Each has a different number of strips, by which a test can tell them apart.
 pub const sheets = [
   Sheet { start_key: "start 0.8 1/3 4", times: ["0.8", "1.0", "1.3", "1.6"] },
   Sheet {
@@ -33,12 +33,14 @@ pub data Hazards {
   reboot: Int = 0,
   restart: Int = 0,
   cancel: Int = 0,
+  drop: Int = 0,
   any_key: Int = 0,  // The printer presses a key without looking at the display.
   echo: Int = 0,     // A datagram from any time in the past arrives again.
 }
 
 pub data Printer {
   timer: Timer,
+  to_run: List<Sheet>,
   finished_orders: Set<Int> = Set(),  // one for each sheet that the printer has seen finish
   newest_order: Int = 0,              // the highest number that the controller has sent
   order_at_boot: Int = 0,             // what that was when the timer last started
@@ -59,7 +61,7 @@ fn Printer.deliver(edit self, line: Str, now: Int) {
 
 // Returns the key that the printer presses now, if any.
 fn Printer.choose_key(self, hazards: Hazards, edit rng: random.Rng) -> Text? {
-  sheet = try sheets.get(@finished_orders.size)
+  sheet = try @to_run.get(@finished_orders.size)
 
   // Once the lamp is out the printer only waits, so that Cancel can't hide a sheet that's stuck.
   if not @timer.is_lit() and @timer.paper.last() is some(latest) {
@@ -67,6 +69,7 @@ fn Printer.choose_key(self, hazards: Hazards, edit rng: random.Rng) -> Text? {
   }
 
   if rng.below(100) < hazards.cancel { return "cancel" }
+  if rng.below(100) < hazards.drop { return "drop" }
   if rng.below(100) < hazards.any_key {
     return rng.choice(["press", "redo", "start 0 1 2", "print 9", sheet.start_key[..]])
   }
@@ -97,8 +100,14 @@ pub type Darkroom {
   now: Int = 0,
 }
 
-pub fn Darkroom.new(seed: u64, hazards: Hazards, uses_tags: Bool = true) -> Darkroom {
-  printers = ["left", "middle", "right"].map(name => Printer { timer: Timer { name, uses_tags } })
+pub fn Darkroom.new(
+  seed: u64,
+  hazards: Hazards,
+  uses_tags: Bool = true,
+  to_run: [Sheet] = sheets,
+) -> Darkroom {
+  printers =
+    ["left", "middle", "right"].map(name => Printer { timer: Timer { name, uses_tags }, to_run })
   var schedule = test_peers.new_schedule<Happening>(0)
   for printer in 0..printers.size { schedule.push(0, :tick(printer)) }
 
@@ -106,7 +115,7 @@ pub fn Darkroom.new(seed: u64, hazards: Hazards, uses_tags: Bool = true) -> Dark
 }
 
 pub fn Darkroom.is_finished(self) -> Bool {
-  @printers.all(printer => printer.finished_orders.size == sheets.size)
+  @printers.all(printer => printer.finished_orders.size == printer.to_run.size)
 }
 
 fn Darkroom.happens(edit self, percent: Int) -> Bool { @rng.below(100) < percent }
