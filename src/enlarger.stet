@@ -5,7 +5,7 @@
 // order with the next sequence number, and each report quotes the order that it answers. So a
 // report that has been acted on is out of date from then on, however often it arrives.
 import bytes { Bytes }
-import ./prints { Recipe, StepKind }
+import ./prints { Recipe, StepKind, untouched_light }
 import ./strips { Plan, Tenths }
 
 // A number that a timer picks each time it starts, and has never used before.
@@ -127,13 +127,34 @@ pub fn Enlarger.decide(self, report: Report) -> Decision {
   // A key or a poll only changes anything in answer to the standing order.
   claim if result is :become(_) and report.event is not :lamp_off { report.sequence == @sequence }
 
+  // Drop takes out the waiting burn and no other step, and the print waits for the next one if
+  // there is one.
+  spec drops_a_burn = report.event is :drop
+    and report.sequence == @sequence
+    and @phase is :waiting
+    and @kinds.get(@completed) is some(:burn)
+  claim if drops_a_burn {
+    result is :become(next)
+      and next.completed == @completed
+      and next.times == @times[..@completed] + @times[@completed + 1..]
+      and next.kinds == @kinds[..@completed] + @kinds[@completed + 1..]
+      and next.phase == if @completed + 1 == @times.size { :finished } else { :waiting }
+  }
+
+  // Any other Drop that answers the standing order is refused, unless it tells of a reboot.
+  claim if report.event is :drop and report.sequence == @sequence and not drops_a_burn {
+    (@phase is :exposing(boot) and boot != report.boot) or result is :refuse(:wrong_key)
+  }
+
   // A strip is completed when its own timer reports the lamp off, and at no other time. Nothing
-  // else but a new sheet moves the enlarger's place, or changes the times.
+  // else but a new sheet or that Drop moves the enlarger's place, or changes the times.
   spec names_the_exposure = (@phase == :exposing(report.boot) and report.sequence == @sequence)
     or (@phase == :interrupted(report.boot) and report.sequence + 1 == @sequence)
   claim if report.event is :lamp_off and names_the_exposure {
     result is :become(next) and next.completed == @completed + 1 and next.times == @times
-  } else if result is :become(next) and report.event is not :start(_) | :print(_) {
+  } else if result is :become(next)
+      and report.event is not :start(_) | :print(_)
+      and not drops_a_burn {
     next.completed == @completed and next.times == @times
   }
 
@@ -165,7 +186,7 @@ pub fn Enlarger.decide(self, report: Report) -> Decision {
     match (@phase, report.event) {
       (:idle | :finished, :start(_)) => not next.is_print()
       (:idle | :finished, :print(some(recipe))) => next.is_print() and next.kinds == recipe.kinds()
-      else => next.kinds == @kinds
+      else => drops_a_burn or next.kinds == @kinds
     }
   }
 
@@ -198,8 +219,10 @@ pub fn Enlarger.decide(self, report: Report) -> Decision {
   claim if result is :become(next) and next.phase is :exposing(boot) { boot == report.boot }
 
   // A press can't expose a strip that may have had light already, since a sheet only comes to wait
-  // for one by completing a strip.
-  claim if result is :become(next) and next.phase is :waiting { next.completed == @completed + 1 }
+  // for one by completing a strip, or by dropping the waiting one before it.
+  claim if result is :become(next) and next.phase is :waiting {
+    next.completed == @completed + 1 or drops_a_burn
+  }
 
   // A strip is interrupted only when another boot answers the order to expose it.
   claim if result is :become(next) and next.phase is :interrupted(boot) {
@@ -350,4 +373,35 @@ pub proof fn no_print_changes_the_test(before: Enlarger, after: Enlarger, report
   require not before.kinds.is_empty() or report.event is :print(_)
   require before.decide(report) is :become(next) and after == next
   claim after.latest_test() == before.latest_test()
+}
+
+// Drop never makes an order to light the lamp, and takes out one step at most. By
+// `a_repeat_does_nothing`, its copies take out no more.
+pub proof fn drop_is_dark_and_takes_one_step_at_most(
+  before: Enlarger,
+  after: Enlarger,
+  report: Report,
+) {
+  require report.event is :drop and before.decide(report) is :become(next) and after == next
+  claim after.order() is not :expose(_, _)
+  claim after.times.size >= before.times.size - 1
+}
+
+// Whatever is reported while a print is under way, its plain step and dodges add up to what they
+// did when it began.
+pub proof fn a_print_keeps_its_whole_time(before: Enlarger, after: Enlarger, report: Report) {
+  require before.phase is not :idle | :finished
+  require before.decide(report) is :become(next) and after == next
+  claim untouched_light(after.kinds, after.times, after.times.size)
+    == untouched_light(before.kinds, before.times, before.times.size)
+
+  if after.times.size < before.times.size {
+    prove every steps in 0..=after.times.size {
+      untouched_light(after.kinds, after.times, steps) == untouched_light(
+        before.kinds,
+        before.times,
+        if steps < before.completed { steps } else { steps + 1 },
+      )
+    }
+  }
 }

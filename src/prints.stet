@@ -98,7 +98,7 @@ pub fn Recipe.times(self, strip_time: Tenths) -> List<Tenths>? {
 }
 
 // The light that the first `steps` steps give to paper that's neither shaded nor burned.
-spec fn untouched_light(kinds: [StepKind], times: [Tenths], steps: Int) -> Int {
+pub spec fn untouched_light(kinds: [StepKind], times: [Tenths], steps: Int) -> Int {
   range_list(0, steps)
     .sum(step => if kinds.get(step) is some(:plain | :dodge) { times.get(step) else 0 } else { 0 })
 }
