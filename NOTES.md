@@ -25,7 +25,6 @@ A print is a sheet whose strips are its steps, so rules 2 to 6 hold for it too.
 - A sheet is refused at Start if any of its strips would take over a day.
 - A print's limit of a day is on T and on each step by itself, so T and a burn may come to more. T is judged once it's rounded, so half of 0.1 seconds is allowed.
 - Start and Print are refused while a sheet is under way, so that a slip can't lose the printer's place. Cancel first.
-- Drop only takes out a burn that's waiting for its press. The later steps move up one place and keep their times, and the print is finished if none is left.
 - A strip that a timer's reboot interrupts waits for Redo or Cancel, since nobody can tell how much light it got. An ordinary button press won't expose it again.
 - A sheet never expires, and nor does a key press. One that's made while the controller is down takes effect when it's back, unless the timer has been switched off.
 - A key that a timer takes before it has heard any order does nothing, unless that enlarger has never had a sheet.

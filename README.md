@@ -32,6 +32,7 @@ Each datagram is one line of at most 512 bytes. The printer's dials and keys are
 | `off` | The exposure ran its full time, and the lamp is off. |
 | `press` | The paper has been moved, so expose the next strip. |
 | `redo` | Expose the interrupted strip again, for its whole time. |
+| `drop` | Take the waiting burn out of this print. See Dropping a step, below. |
 | `cancel` | Give up this sheet. |
 
 Keys don't expire. One that's pressed while the controller is down takes effect when it's back, and the timer takes no other key meanwhile. Switching the timer off withdraws it. If it had already got through, the lamp still stays off, and an exposure that it asked for shows as `interrupted`.
@@ -41,7 +42,7 @@ Each new order has the next sequence number. Strips count from 0.
 
 | Order | It means |
 |-|-|
-| `idle`, `finished` | There's no sheet, or its last strip is complete. Start or Print begins another. |
+| `idle`, `finished` | There's no sheet, or it has no strip left to expose. Start or Print begins another. |
 | `expose STRIP STRIPS SECONDS BOOT` | Light the lamp for that long. |
 | `wait STRIP STRIPS SECONDS` | That strip is next, once the printer moves the paper and presses the button. |
 | `interrupted STRIP STRIPS SECONDS` | The timer rebooted, and that strip may have had none, some or all of its light. The printer chooses Redo or Cancel. If it had all of it, cap the lens and press Redo. |
@@ -73,6 +74,16 @@ Print's SEQUENCE is judged as any key's is. Then the first of these that fits ap
 3. `no-such-strip` if the latest test has no such complete strip, or there's no test.
 4. `bad-settings` if T or any step would be under 0.1 seconds or over a day.
 
+### Dropping a step: `drop`
+In answer to a print's `wait` for a burn, Drop takes that step out of the print. The later steps move up one place and keep their times, and STRIPS is one less. The reply is a new order: `wait` for the step that's now next, or `finished` if none is left. Several burns may be dropped in a row. In the print above:
+
+    timer left 7 8 drop    # left 9 wait 1 2 3.0 dodge
+    timer left 7 9 drop    # left 9 refused wrong-key
+
+A dodge can't be dropped, since its time is part of T, and the whole print would come out too light. To do without one, press the button and leave the card out, with the lens uncapped.
+
+Drop's SEQUENCE is judged as any key's is, and from another boot at an order to expose, it tells of the reboot. Otherwise it's refused as `wrong-key` at a dodge, during a test sheet, while the lamp is lit, at an interrupted step, and with no sheet under way.
+
 ### What a timer must do
 It needs to remember nothing through a reboot.
 1. Report at once when something happens, and again every half second. Repeat an event until it heeds an order or a refusal, and take no other key meanwhile.
@@ -87,8 +98,9 @@ These hold for any report, from when its datagram has been read until the reply 
 - A print's T, dodges and burns are exactly as the table above gives them, and its plain step and dodges add up to exactly T. The plain step is first, and the rest are in the order given. Each order names its step's kind, and a test's orders name none.
 - A print is only made from a complete strip of the latest test. That test only changes when a test sheet's strip is completed, and is then just that sheet's complete strips. So no print changes it, and nor does a Start that's cancelled before then.
 - A Print that answers the standing order begins a print unless one of the four cases above fits or the disk fails, and a refusal gives the reason of the first that fits.
-- A strip is completed exactly when the boot that was told to expose it reports the lamp off for that exposure, unless the printer has chosen Redo or Cancel since, or the disk fails. No other report moves a sheet's place.
+- A strip is completed exactly when the boot that was told to expose it reports the lamp off for that exposure, unless the printer has chosen Redo or Cancel since, or the disk fails. No other report moves a sheet's place, though Drop puts the next step in it.
 - An order to expose, to wait or to choose after an interruption is for the first strip that isn't complete, and for that strip's time. Only the right key, in answer to the standing order, makes a new order to expose. For an interrupted strip, that key is Redo.
+- Drop, in answer to the standing `wait` for a burn, takes out that step and no other, unless the disk fails. The rest keep their times, kinds and order. Drop takes out nothing at any other time, and never makes a new order to expose. Whatever is dropped, the plain step and dodges still add up to T.
 - Cancel, in answer to the standing order, always gives up a sheet that's under way, unless the disk fails. Nothing else gives one up. If another boot answers an order to expose in any other way, the strip is interrupted.
 - Each new order has the next sequence number, and a report that has been acted on does nothing if it comes again.
 - A key that answers an older order does nothing. One that answers the standing order gets a new order, a refusal or `later`. A refusal changes nothing, and quotes the report's own SEQUENCE. A key that's refused as `wrong-key`, `bad-settings` or `no-such-strip` does nothing if it comes again. `poll` and `off` are only refused for a number that the controller hasn't reached.
@@ -104,7 +116,7 @@ The proofs take the word of the log, which is Stet's server/wal, and of the sock
 - The server would end if an enlarger reached 2^56 orders, sooner than use a number twice.
 
 ## What's only tested
-- That a restart loads what was saved, and so resumes at the right strip or step with the same latest test, and that compacting the log keeps every enlarger. Simulations kill the server, cut its power and break its disk.
-- That the latest test is found in a log that the version before prints wrote.
-- That the timers' rules are enough. With the first four, the paper gets each strip once and in order, unless the printer chooses Redo, and no sheet gets stuck. With the fifth too, a key that a timer has given up never takes effect, and a timer never shows an order that had been replaced before it started. The tests' timers keep just those rules, and reboot. Their printers cancel, press wrong keys, and run two tests and two prints. The network loses, copies and reorders datagrams, brings back old ones, and gives each timer the others' replies. The club's own timers have to keep those rules too, since the controller can't stop the network from copying a reply.
+- That a restart loads what was saved, and so resumes at the right strip or step with the same latest test and without any dropped step, and that compacting the log keeps every enlarger. Simulations kill the server, cut its power and break its disk.
+- That the latest test is found in a log that the version before prints wrote, and that a print goes on from a log that the version before Drop wrote.
+- That the timers' rules are enough. With the first four, the paper gets each strip once and in order, unless the printer chooses Redo or Drop, a print loses at most one burn for each press of Drop, and no sheet gets stuck. With the fifth too, a key that a timer has given up never takes effect, and a timer never shows an order that had been replaced before it started. The tests' timers keep just those rules, and reboot. Their printers cancel, press wrong keys, and run two tests and two prints, or else a print whose burns they drop. The network loses, copies and reorders datagrams, brings back old ones, and gives each timer the others' replies. The club's own timers have to keep those rules too, since the controller can't stop the network from copying a reply.
 - Reading and writing the datagrams, including whether a Print is in the right form, that each reply goes to the report's sender, the limits on sizes, and the exit codes.
