@@ -221,6 +221,7 @@ fn Timer.has_given_up(self, message: Message) -> Bool {
 test "a key that a timer has given up never takes effect, before or afterward" (seed: u64)
     with Timers = Darkroom(seed, Hazards { ..bad_day, cancel: each(0, 2), drop: each(0, 20) }),
       Journal = FakeJournal { rng: random.new(seed), failure_percent: 20 } {
+  set_time_limit(120s)
   while not Timers.is_finished() {
     var controller = Journal.restart()
     controller.serve()
