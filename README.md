@@ -93,23 +93,43 @@ It needs to remember nothing through a reboot.
 5. Pick a TAG that it has never used before when it starts, and another for each key that it takes. Put the latest in every report, and ignore a reply that doesn't have it.
 
 ## What's proved
-These hold for any report, from when its datagram has been read until the reply is put into words. A sheet is a test or a print, and a print's strips are its steps.
-- A test strip's time is exactly base × 2^(n × increment), to the nearest tenth, and is never shorter than the one before.
-- A print's T, dodges and burns are exactly as the table above gives them, and its plain step and dodges add up to exactly T. The plain step is first, and the rest are in the order given. Each order names its step's kind, and a test's orders name none.
-- A print is only made from a complete strip of the latest test. That test only changes when a test sheet's strip is completed, and is then just that sheet's complete strips. So no print changes it, and nor does a Start that's cancelled before then.
-- A Print that answers the standing order begins a print unless one of the four cases above fits or the disk fails, and a refusal gives the reason of the first that fits.
-- A strip is completed exactly when the boot that was told to expose it reports the lamp off for that exposure, unless the printer has chosen Redo or Cancel since, or the disk fails. No other report moves a sheet's place, though Drop puts the next step in it.
-- An order to expose, to wait or to choose after an interruption is for the first strip that isn't complete, and for that strip's time. Only the right key, in answer to the standing order, makes a new order to expose. For an interrupted strip, that key is Redo.
-- Drop, in answer to the standing `wait` for a burn, takes out that step and no other, unless the disk fails. The rest keep their times, kinds and order. Drop takes out nothing at any other time, and never makes a new order to expose. Whatever is dropped, the plain step and dodges still add up to T.
-- Cancel, in answer to the standing order, always gives up a sheet that's under way, unless the disk fails. Nothing else gives one up. If another boot answers an order to expose in any other way, the strip is interrupted.
-- Each new order has the next sequence number, and a report that has been acted on does nothing if it comes again.
-- A key that answers an older order does nothing. One that answers the standing order gets a new order, a refusal or `later`. A refusal changes nothing, and quotes the report's own SEQUENCE. A key that's refused as `wrong-key`, `bad-settings` or `no-such-strip` does nothing if it comes again. `poll` and `off` are only refused for a number that the controller hasn't reached.
-- Every reply has its report's TAG.
-- An enlarger changes, and its timer hears of that, only after the write-ahead log has said that the change is saved. No report changes another enlarger, and nothing changes or forgets one between reports.
-- No order is given while the log says that it's in doubt about what a restart would find. The reply is `later` exactly when the log is in doubt, or fails to save.
-- The controller only stops reading reports for a shutdown, or because its own socket has closed or failed. A timer that has gone away doesn't stop it.
+These rules say what the controller does with a report, and what it answers. A sheet is a test or a print, and a print's strips are its steps. A report *answers* the order whose SEQUENCE it quotes. The rules all share these limits:
+- They hold while the server runs. That they hold across a restart is only tested.
+- They hold for each report that the controller handles. That it handles every report that arrives, and sends the reply, is only tested. So is reading and writing the datagrams' text.
+- While the disk is failing, a report may get `later` in place of what a rule promises.
+- They're about orders, and not the lamp. A repeated report gets the standing order again, even an `expose`, so it's the timer's rules that keep the paper from being exposed twice.
+- They take the word of the log, which is Stet's server/wal, and of the socket.
 
-The proofs take the word of the log, which is Stet's server/wal, and of the socket. They don't say that a reply is sent, or how soon.
+**Times**
+- A test strip's time is exactly base × 2^(n × increment), to the nearest tenth, and is never shorter than the one before.
+- A print's T, dodges and burns are exactly as the table above gives them. The plain step is first, and the rest are in the order given.
+- A print's plain step and dodges add up to exactly T, whatever is dropped.
+- An `expose`, `wait` or `interrupted` is for the first strip that isn't complete, and gives that strip's time. It names the step's kind in a print, and no kind in a test.
+
+**Going through a sheet**
+- Only the right key, in answer to the standing order, makes a new order to expose. For an interrupted strip, that key is Redo.
+- A strip is completed exactly when the boot that was told to expose it reports `off` for that exposure, unless the printer has chosen Redo or Cancel since. No other report moves a sheet on, except a Drop.
+- Drop, in answer to the standing `wait` for a burn, takes out that step and no other. The rest keep their times, kinds and order. Drop takes out nothing at any other time, and never makes a new order to expose.
+- Cancel, in answer to the standing order, gives up a sheet that's under way. Nothing else gives one up.
+- If another boot answers the standing order to expose, with anything but Cancel, the strip is interrupted.
+
+**Printing from a test**
+- A print is only made from a complete strip of the latest test.
+- The latest test only changes when a test sheet's strip is completed, and is then just that sheet's complete strips. So no print changes it, and nor does a Start that's cancelled before its first strip is complete.
+- A Print that answers the standing order begins a print, unless one of the four cases under Prints fits. A refusal gives the reason of the first that fits.
+
+**Repeats and refusals**
+- Each new order has the next sequence number, and a report that has been acted on does nothing if it comes again.
+- A key that answers an older order does nothing. One that answers the standing order gets a new order or a refusal.
+- A refusal changes nothing, and quotes the report's own SEQUENCE. A key that's refused as `wrong-key`, `bad-settings` or `no-such-strip` does nothing if it comes again.
+- `poll` and `off` are only refused for a SEQUENCE that the controller hasn't reached.
+- Every reply has its report's TAG.
+
+**Saving and serving**
+- A change only takes effect, and its timer only hears of it, after the log has said that it's saved.
+- A report only changes its own enlarger, and nothing else changes or forgets one.
+- The reply is `later` exactly when the log fails to save, or is in doubt about what a restart would find.
+- The controller only stops reading reports for a shutdown, or because its own socket has closed or failed. A timer that has gone away doesn't stop it.
 
 ## What's checked as it runs
 - A record that's loaded has to be an enlarger whose place is within its sheet. Otherwise the server doesn't start.
@@ -119,4 +139,4 @@ The proofs take the word of the log, which is Stet's server/wal, and of the sock
 - That a restart loads what was saved, and so resumes at the right strip or step with the same latest test and without any dropped step, and that compacting the log keeps every enlarger. Simulations kill the server, cut its power and break its disk.
 - That the latest test is found in a log that the version before prints wrote, and that a print goes on from a log that the version before Drop wrote.
 - That the timers' rules are enough. With the first four, the paper gets each strip once and in order, unless the printer chooses Redo or Drop, a print loses at most one burn for each press of Drop, and no sheet gets stuck. With the fifth too, a key that a timer has given up never takes effect, and a timer never shows an order that had been replaced before it started. The tests' timers keep just those rules, and reboot. Their printers cancel, press wrong keys, and run two tests and two prints, or else a print whose burns they drop. The network loses, copies and reorders datagrams, brings back old ones, and gives each timer the others' replies. The club's own timers have to keep those rules too, since the controller can't stop the network from copying a reply.
-- Reading and writing the datagrams, including whether a Print is in the right form, that each reply goes to the report's sender, the limits on sizes, and the exit codes.
+- Reading and writing the datagrams, including whether a Print is in the right form, that each report is handled and its reply goes to its sender, the limits on sizes, and the exit codes.
