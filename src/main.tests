@@ -474,3 +474,18 @@ test "a burn can be dropped from a print that the version before Drop began" {
     expect send("left 7 5 press") == "left 6 expose 1 2 6.0 7 dodge"
   })
 }
+
+test "a key that was withdrawn by switching off does nothing once the new boot has polled" {
+  with_server(() => {
+    key = each("drop", "cancel", "press")
+    _ = send("left 7 0 start 8 1 1 #1")
+    _ = send("left 7 1 off #1")
+    _ = send("left 7 2 print 0 burn 1 burn 2 #2")
+    expect send("left 7 3 off #2") == "left 4 wait 1 3 8.0 burn #2"
+
+    // The network holds the key up while the timer is switched off and on.
+    _ = send("left 8 0 poll #4")
+    _ = send("left 8 4 poll #4")
+    expect send("left 7 4 {key} #3") == "left 5 wait 1 3 8.0 burn #3"
+  })
+}
