@@ -41,6 +41,7 @@ const bad_day = Hazards {
   long_delay: 15,
   reboot: 4,
   restart: 5,
+  pause: 50,
   any_key: 30,
   echo: 50,
 }
@@ -231,6 +232,36 @@ test "a key that a timer has given up never takes effect, before or afterward" (
   expect before Journal.save(_, _) {
     last Timers.next_report returned :ok(message)
       and not timers.any(timer => timer.has_given_up(message))
+  }
+}
+
+// These timers count their boots, so the test can tell which is later, as the controller can't.
+test "once a boot has polled a sheet's standing order, no earlier boot's key acts" (seed: u64)
+    with Timers = Darkroom(
+      seed,
+      Hazards { ..bad_day, long_delay: 50, reboot: 6, pause: 85, cancel: 2, drop: 20 },
+      uses_tags: each(true, false),
+    ),
+      Journal = FakeJournal { rng: random.new(seed), failure_percent: 20 } {
+  var heard_boots = Map<Name, Int>()
+  while not Timers.is_finished() {
+    var controller = Journal.restart()
+    while Timers.next_report() is :ok(message) {
+      Message { name, report, .. } = message
+      standing = controller.enlarger(name)
+      reply = controller.answer(message)
+      _ = Timers.reply(reply)
+
+      boot = Int(report.boot)
+      if boot < (heard_boots.get(name) else 0) {
+        expect report.event is :poll | :lamp_off or controller.enlarger(name) == standing
+      } else if report.event is :poll
+          and report.sequence == standing.sequence
+          and standing.phase is not :idle | :finished
+          and reply.answer is not :later {
+        heard_boots[name] = boot
+      }
+    }
   }
 }
 

@@ -367,6 +367,26 @@ pub proof fn a_refused_key_never_acts(before: Enlarger, later: Enlarger, report:
   claim later.decide(report) is not :become(_)
 }
 
+// Once a boot has polled the standing order of a sheet that's under way, a key from before that
+// boot does nothing, then or at any later time. Such a key can only quote an order that its timer
+// heard, so not one that the polling boot made.
+pub proof fn a_withdrawn_key_never_acts(
+  before: Enlarger,
+  made: Report,
+  standing: Enlarger,
+  poll: Report,
+  later: Enlarger,
+  key: Report,
+) {
+  require before.decide(made) == :become(standing) and standing.phase is not :idle | :finished
+  require poll.event is :poll and poll.sequence == standing.sequence
+  require (later == standing and standing.decide(poll) is :stay)
+    or later.sequence > standing.sequence
+  require key.event is not :poll | :lamp_off
+  require key.sequence <= if made.boot == poll.boot { before.sequence } else { standing.sequence }
+  claim later.decide(key) is :stay
+}
+
 // Whatever is reported during a print, and whatever a Print key does, the latest test stays as it
 // is.
 pub proof fn no_print_changes_the_test(before: Enlarger, after: Enlarger, report: Report) {

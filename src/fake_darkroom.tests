@@ -34,6 +34,7 @@ pub data Hazards {
   restart: Int = 0,
   cancel: Int = 0,
   drop: Int = 0,
+  pause: Int = 0,    // The printer presses nothing yet, so the timer polls.
   any_key: Int = 0,  // The printer presses a key without looking at the display.
   echo: Int = 0,     // A datagram from any time in the past arrives again.
 }
@@ -68,6 +69,7 @@ fn Printer.choose_key(self, hazards: Hazards, edit rng: random.Rng) -> Text? {
     if latest.boot == @timer.boot and latest.sequence == @timer.sequence() { return none }
   }
 
+  if rng.below(100) < hazards.pause { return none }
   if rng.below(100) < hazards.cancel { return "cancel" }
   if rng.below(100) < hazards.drop { return "drop" }
   if rng.below(100) < hazards.any_key {
