@@ -358,6 +358,10 @@ test "a late order can't ask for the paper to be moved when its strip was interr
   expect timer.memory.display == "interrupted"
 }
 
+fn Enlarger.has_just_completed(self) -> Bool {
+  @phase is :waiting | :finished and @renumberings == 0
+}
+
 test "lamp off comes before the record, and the record before the next exposure" (seed: u64)
     with Timers = Darkroom(seed, bad_day, uses_tags: each(true, false)), Journal = FakeJournal {} {
   set_time_limit(120s)
@@ -366,14 +370,24 @@ test "lamp off comes before the record, and the record before the next exposure"
     controller.serve()
   }
 
-  expect Journal.save.calls.count(call => call.args.enlarger.phase is :waiting | :finished)
+  expect Journal.save.calls.count(call => call.args.enlarger.has_just_completed())
     == Timers.printers.size * strips_in_all
 
   expect before Journal.save(name, saved) {
-    saved.phase is not :waiting | :finished
+    not saved.has_just_completed()
       or (last Timers.next_report returned :ok(message)
         and message.name == name
         and message.report.event is :lamp_off)
+  }
+
+  // An order that's given again only records what was on record already.
+  expect before Journal.save(name, saved) {
+    saved.renumberings == 0
+      or any Journal.save(earlier_name, earlier) returned true {
+        earlier_name == name
+          and earlier.sequence == saved.sequence - 1
+          and earlier.order() == saved.order()
+      }
   }
 
   expect before Timers.reply(reply) {

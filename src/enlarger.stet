@@ -4,6 +4,9 @@
 // The controller always has one standing order for the enlarger's timer. Each change makes a new
 // order with the next sequence number, and each report quotes the order that it answers. So a
 // report that has been acted on is out of date from then on, however often it arrives.
+//
+// When another boot polls a `wait` or `interrupted`, that order is renumbered, which puts any key
+// from before the reboot out of date too.
 import bytes { Bytes }
 import ./prints { Recipe, StepKind, untouched_light }
 import ./strips { Plan, Tenths }
@@ -35,10 +38,15 @@ pub type Enlarger {
 
   // What `latest_test` was when this sheet began.
   pub readonly earlier_test: List<Tenths> = [],
+
+  // The boot whose report made the standing order. A record from before renumbering has none.
+  pub readonly made_by: Boot? = none,
+  pub readonly renumberings: Size = 0,  // how many times the standing order has been given again
 }
   where phase is :idle
       or if phase is :finished { completed == times.size } else { completed < times.size },
-    kinds.is_empty() or kinds.size == times.size
+    kinds.is_empty() or kinds.size == times.size,
+    renumberings <= sequence
   claim @completed <= @times.size  // That goes for a sheet that was cancelled too.
 
 pub Enlarger is Bytes
@@ -46,6 +54,9 @@ pub Enlarger is Bytes
 pub fn Enlarger.new() -> Enlarger { Enlarger {} }
 
 pub fn Enlarger.is_print(self) -> Bool { not @kinds.is_empty() }
+
+// Returns the number that the standing order had when it was first given.
+fn Enlarger.first_sequence(self) -> Size { @sequence - @renumberings }
 
 // Returns the times of the latest test's complete strips. The list is empty if there's no test.
 pub fn Enlarger.latest_test(self) -> List<Tenths> {
@@ -127,6 +138,28 @@ pub fn Enlarger.decide(self, report: Report) -> Decision {
   // A key or a poll only changes anything in answer to the standing order.
   claim if result is :become(_) and report.event is not :lamp_off { report.sequence == @sequence }
 
+  // A `wait` or `interrupted` is given again just when another boot than the one that made it
+  // quotes it in a poll or an `off`. Nothing else about the sheet changes.
+  spec gives_again = @phase is :waiting | :interrupted(_)
+    and report.event is :poll | :lamp_off
+    and report.sequence == @sequence
+    and @made_by != report.boot
+  claim if gives_again {
+    result is :become(next)
+      and next.order() == @order()
+      and next.phase == @phase
+      and next.completed == @completed
+      and next.times == @times
+      and next.kinds == @kinds
+      and next.latest_test() == @latest_test()
+  }
+
+  // Every order notes whose report made it, and the number that it was first given under.
+  claim if result is :become(next) {
+    next.made_by == report.boot
+      and next.first_sequence() == if gives_again { @first_sequence() } else { next.sequence }
+  }
+
   // Drop takes out the waiting burn and no other step, and the print waits for the next one if
   // there is one.
   spec drops_a_burn = report.event is :drop
@@ -149,7 +182,7 @@ pub fn Enlarger.decide(self, report: Report) -> Decision {
   // A strip is completed when its own timer reports the lamp off, and at no other time. Nothing
   // else but a new sheet or that Drop moves the enlarger's place, or changes the times.
   spec names_the_exposure = (@phase == :exposing(report.boot) and report.sequence == @sequence)
-    or (@phase == :interrupted(report.boot) and report.sequence + 1 == @sequence)
+    or (@phase == :interrupted(report.boot) and report.sequence + 1 == @first_sequence())
   claim if report.event is :lamp_off and names_the_exposure {
     result is :become(next) and next.completed == @completed + 1 and next.times == @times
   } else if result is :become(next)
@@ -221,11 +254,11 @@ pub fn Enlarger.decide(self, report: Report) -> Decision {
   // A press can't expose a strip that may have had light already, since a sheet only comes to wait
   // for one by completing a strip, or by dropping the waiting one before it.
   claim if result is :become(next) and next.phase is :waiting {
-    next.completed == @completed + 1 or drops_a_burn
+    next.completed == @completed + 1 or drops_a_burn or gives_again
   }
 
   // A strip is interrupted only when another boot answers the order to expose it.
-  claim if result is :become(next) and next.phase is :interrupted(boot) {
+  claim if result is :become(next) and next.phase is :interrupted(boot) and not gives_again {
     @phase == :exposing(boot) and report.boot != boot and report.sequence == @sequence
   }
 
@@ -268,19 +301,22 @@ pub fn Enlarger.decide(self, report: Report) -> Decision {
   }
 
   if report.sequence > @sequence { return :refuse(:unknown_sequence) }
-  if @is_lamp_off(report) { return @complete_strip() }
+  if @is_lamp_off(report) { return @complete_strip(report.boot) }
   if report.sequence < @sequence { return :stay }
 
   match (@phase, report.event) {
-    (:exposing(_) | :waiting | :interrupted(_), :cancel) => @enter(:idle)
+    (:exposing(_) | :waiting | :interrupted(_), :cancel) => @enter(:idle, report.boot)
     // Only a later boot can have seen this order, so the one that it was for is gone.
-    (:exposing(boot), _) if boot != report.boot => @enter(:interrupted(boot))
+    (:exposing(boot), _) if boot != report.boot => @enter(:interrupted(boot), report.boot)
+    // The network may still hold a key that answers this order, from before the timer rebooted.
+    (:waiting | :interrupted(_), :poll | :lamp_off) if @made_by != report.boot =>
+      @renumber(report.boot)
     (_, :poll | :lamp_off) => :stay
     (:idle | :finished, :start(plan)) => @start_test(plan, report.boot)
     (:idle | :finished, :print(recipe)) => @start_print(recipe, report.boot)
-    (:waiting, :press) | (:interrupted(_), :redo) => @enter(:exposing(report.boot))
+    (:waiting, :press) | (:interrupted(_), :redo) => @enter(:exposing(report.boot), report.boot)
     // A dodge can't be dropped, since its time is part of what the whole print needs.
-    (:waiting, :drop) if @next_strip().kind is some(:burn) => @drop_step()
+    (:waiting, :drop) if @next_strip().kind is some(:burn) => @drop_step(report.boot)
     else => :refuse(:wrong_key)
   }
 }
@@ -290,37 +326,43 @@ pub fn Enlarger.decide(self, report: Report) -> Decision {
 fn Enlarger.is_lamp_off(self, report: Report) -> Bool {
   report.event is :lamp_off and match @phase {
     :exposing(boot) => report.boot == boot and report.sequence == @sequence
-    :interrupted(boot) => report.boot == boot and report.sequence == @sequence - 1
+    :interrupted(boot) => report.boot == boot and report.sequence == @first_sequence() - 1
     :idle | :waiting | :finished => false
   }
 }
 
-fn Enlarger.next_sequence(self) -> Size {
-  Size.of(@sequence + 1) else panic("an enlarger never gets 2^56 orders")
+// Every new order starts from this, which numbers it and notes whose report made it.
+fn Enlarger.next_order(self, boot: Boot) -> Enlarger {
+  sequence = Size.of(@sequence + 1) else panic("an enlarger never gets 2^56 orders")
+  Enlarger { ..self, sequence, made_by: boot, renumberings: 0 }
 }
 
-fn Enlarger.enter(self, phase: Phase) -> Decision {
+fn Enlarger.renumber(self, boot: Boot) -> Decision {
+  :become(Enlarger { ..@next_order(boot), renumberings: @renumberings + 1 })
+}
+
+fn Enlarger.enter(self, phase: Phase, boot: Boot) -> Decision {
   proved require @completed < @times.size and phase is not :finished
 
-  :become(Enlarger { ..self, sequence: @next_sequence(), phase })
+  :become(Enlarger { ..@next_order(boot), phase })
 }
 
-fn Enlarger.complete_strip(self) -> Decision {
+fn Enlarger.complete_strip(self, boot: Boot) -> Decision {
   proved require @completed < @times.size
 
   completed = @completed + 1
   phase: Phase = if completed == @times.size { :finished } else { :waiting }
-  :become(Enlarger { ..self, sequence: @next_sequence(), phase, completed })
+  :become(Enlarger { ..@next_order(boot), phase, completed })
 }
 
-fn Enlarger.drop_step(self) -> Decision {
+fn Enlarger.drop_step(self, boot: Boot) -> Decision {
   proved require @completed < @times.size and @is_print()
 
   var times = @times, kinds = @kinds
   times.remove(@completed)
   kinds.remove(@completed)
   phase: Phase = if @completed == times.size { :finished } else { :waiting }
-  :become(Enlarger { ..self, sequence: @next_sequence(), phase, times, kinds })
+  :become(Enlarger { ..@next_order(boot), phase, times, kinds })
 }
 
 fn Enlarger.start_test(self, plan: Plan?, boot: Boot) -> Decision {
@@ -344,7 +386,7 @@ fn Enlarger.start_sheet(
   proved require times.size > 0 and (kinds.is_empty() or kinds.size == times.size)
 
   :become(Enlarger {
-    sequence: @next_sequence(),
+    ..@next_order(boot),
     phase: :exposing(boot),
     times,
     completed: 0,
@@ -353,10 +395,30 @@ fn Enlarger.start_sheet(
   })
 }
 
+// Whether the enlarger's order could have come after `earlier`'s. It was first given since then, or
+// it's that one given again.
+spec fn Enlarger.follows(self, earlier: Enlarger) -> Bool {
+  @first_sequence() > earlier.sequence
+    or (@sequence > earlier.sequence
+      and @first_sequence() == earlier.first_sequence()
+      and @phase == earlier.phase)
+}
+
+// `follows` covers all that an enlarger can become, by any number of reports.
+pub proof fn every_later_state_follows(
+  earlier: Enlarger,
+  before: Enlarger,
+  after: Enlarger,
+  report: Report,
+) {
+  require before == earlier or before.follows(earlier)
+  require before.decide(report) is :become(next) and after == next
+  claim after.follows(earlier)
+}
+
 // A report that has changed an enlarger does nothing if it comes again, then or at any later time.
 pub proof fn a_repeat_does_nothing(before: Enlarger, later: Enlarger, report: Report) {
-  require before.decide(report) is :become(next)
-    and (later == next or later.sequence > next.sequence)
+  require before.decide(report) is :become(next) and (later == next or later.follows(next))
   claim later.decide(report) is :stay
 }
 

@@ -29,7 +29,14 @@ test "a sheet runs a strip at a time, and another can follow it" {
 test "a reboot between strips costs nothing" {
   var enlarger = exposing()
   _ = enlarger.apply(7, 1, :lamp_off)
-  expect enlarger.decide(Report { boot: 8, sequence: each(0..=2), event: :poll }) is :stay
+  expect enlarger.decide(Report { boot: 8, sequence: each(0, 1), event: :poll }) is :stay
+  expect enlarger.apply(8, 2, :poll) == :wait(second)
+  expect enlarger.apply(8, 3, :press) == :expose(second, 8)
+}
+
+test "a new boot's key works before it has polled" {
+  var enlarger = exposing()
+  _ = enlarger.apply(7, 1, :lamp_off)
   expect enlarger.apply(8, 2, :press) == :expose(second, 8)
 }
 

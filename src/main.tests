@@ -468,10 +468,11 @@ test "a burn can be dropped from a print that the version before Drop began" {
     for (name, contents) in log_before_drop { write_file("data/{name}", contents) }
 
     start([])
-    expect send("left 7 4 poll") == "left 4 wait 1 3 8.0 burn"
-    expect send("left 7 4 drop") == "left 5 wait 1 2 6.0 dodge"
+    expect send("left 7 0 poll") == "left 4 wait 1 3 8.0 burn"
+    expect send("left 7 4 poll") == "left 5 wait 1 3 8.0 burn"
+    expect send("left 7 5 drop") == "left 6 wait 1 2 6.0 dodge"
     restart()
-    expect send("left 7 5 press") == "left 6 expose 1 2 6.0 7 dodge"
+    expect send("left 7 6 press") == "left 7 expose 1 2 6.0 7 dodge"
   })
 }
 
