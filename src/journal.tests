@@ -59,6 +59,7 @@ test "compacting keeps an enlarger in any phase" {
     started().after(7, :cancel),
     started().after(7, :lamp_off),
     started().after(8, :poll),
+    started().after(8, :poll).after(9, :poll),
     started(strips: 1).after(7, :lamp_off),
     started(strips: 1).after(7, :lamp_off).after(7, :print(recipe)).after(7, :lamp_off),
     started(strips: 1).after(7, :lamp_off).after(7, :print(recipe)).after(7, :cancel),

@@ -490,3 +490,120 @@ test "a key that was withdrawn by switching off does nothing once the new boot h
     expect send("left 7 4 {key} #3") == "left 5 wait 1 3 8.0 burn #3"
   })
 }
+
+test "a printer withdraws keys by switching off, through late reports and restarts" {
+  with_server(() => {
+    // The withdrawn Drop.
+    expect send("mid 7 0 start 8 1 1 #1") == "mid 1 expose 0 1 8.0 7 #1"
+    expect send("mid 7 1 off #1") == "mid 2 finished #1"
+    expect send("mid 7 2 print 0 burn 1 burn 2 #2") == "mid 3 expose 0 3 8.0 7 plain #2"
+    expect send("mid 7 3 off #2") == "mid 4 wait 1 3 8.0 burn #2"
+    expect send("mid 7 4 poll #2") == "mid 4 wait 1 3 8.0 burn #2"
+    expect send("mid 8 0 poll #4") == "mid 4 wait 1 3 8.0 burn #4"
+    expect send("mid 8 4 poll #4") == "mid 5 wait 1 3 8.0 burn #4"
+    restart()
+    expect send("mid 7 4 drop #3") == "mid 5 wait 1 3 8.0 burn #3"
+    expect send("mid 8 4 poll #4") == "mid 5 wait 1 3 8.0 burn #4"
+    expect send("mid 8 5 poll #4") == "mid 5 wait 1 3 8.0 burn #4"
+
+    // A withdrawn Cancel, where the later boot has the smaller number, and then a withdrawn press.
+    expect send("mid 3 5 poll #6") == "mid 6 wait 1 3 8.0 burn #6"
+    expect send("mid 8 5 cancel #5") == "mid 6 wait 1 3 8.0 burn #5"
+    expect send("mid 8 5 poll #4") == "mid 6 wait 1 3 8.0 burn #4"
+    expect send("mid 9 6 poll #8") == "mid 7 wait 1 3 8.0 burn #8"
+    expect send("mid 3 6 press #7") == "mid 7 wait 1 3 8.0 burn #7"
+
+    // A new boot's own keys work at once, and a refusal renumbers nothing.
+    expect send("mid 10 7 redo") == "mid 7 refused wrong-key"
+    expect send("mid 10 7 press") == "mid 8 expose 1 3 8.0 10 burn"
+
+    // A withdrawn Redo. Only the `off` with the exposure's own number completes it.
+    expect send("mid 11 8 poll") == "mid 9 interrupted 1 3 8.0 burn"
+    expect send("mid 11 9 poll") == "mid 9 interrupted 1 3 8.0 burn"
+    expect send("mid 12 9 poll") == "mid 10 interrupted 1 3 8.0 burn"
+    expect send("mid 11 9 redo") == "mid 10 interrupted 1 3 8.0 burn"
+    restart()
+    expect send("mid 10 9 off") == "mid 10 interrupted 1 3 8.0 burn"
+    expect send("mid 10 8 off") == "mid 11 wait 2 3 24.0 burn"
+
+    // The old boot's `off` made that order. `finished` is never renumbered.
+    expect send("mid 12 11 poll") == "mid 12 wait 2 3 24.0 burn"
+    expect send("mid 12 12 drop") == "mid 13 finished"
+    expect send("mid 13 13 poll") == "mid 13 finished"
+
+    // A test sheet is kept too, and a stray `off` counts as a poll. `idle` is never renumbered.
+    expect send("mid 13 13 start 10 1 2") == "mid 14 expose 0 2 10.0 13"
+    expect send("mid 13 14 off") == "mid 15 wait 1 2 20.0"
+    expect send("mid 14 15 off") == "mid 16 wait 1 2 20.0"
+    expect send("mid 13 15 cancel") == "mid 16 wait 1 2 20.0"
+    expect send("mid 14 16 cancel") == "mid 17 idle"
+    expect send("mid 15 17 poll") == "mid 17 idle"
+    expect send("mid 15 17 print 0") == "mid 18 expose 0 1 10.0 15 plain"
+  })
+}
+
+test "a withdrawn key still acts if it arrives before the new boot has polled that order" {
+  with_server(() => {
+    for (report, _) in sheet[..10] { _ = send(report) }
+
+    expect send("left 8 0 poll") == "left 10 wait 1 3 8.0 burn"
+    expect send("left 8 10 redo") == "left 10 refused wrong-key"
+    expect send("left 7 10 drop") == "left 11 wait 1 2 24.0 burn"
+  })
+}
+
+test "a new number is saved like any order, and a restart keeps the boot that made it" {
+  with_server(() => {
+    for (report, _) in sheet[..2] { _ = send(report) }
+
+    set_disk_fault(each(DiskFault.full, :error))
+    expect send("left 8 2 poll") == "left 2 later"
+    set_disk_fault(:ok)
+    expect send("left 8 2 poll") == "left 3 wait 1 2 16.0"
+    restart()
+    expect send("left 7 2 cancel") == "left 3 wait 1 2 16.0"
+    expect send("left 8 3 poll") == "left 3 wait 1 2 16.0"
+  })
+}
+
+test "polls that arrive at the same time renumber an order once between them" {
+  with_server(() => {
+    for (report, _) in sheet[..2] { _ = send(report) }
+
+    orders = simulate(only: [], () => tasks.map_index(3, i => {
+      udp_connect_to("socket {i}", 8090)
+      write_bytes("socket {i}", "left {8 + i} 2 poll", 1s).bytes().utf8_lossy()
+    }))
+
+    for order in orders { expect order == "left 3 wait 1 2 16.0\n" }
+  })
+}
+
+// The version before renumbering wrote these logs. Boot 7 left one after the plain step of
+// `print 0 burn 1 burn 2`. In the other, boot 8 interrupted 7's first exposure of `start 8 1 3`.
+const log_left_waiting = embed "golden/before_renumbering/waiting/"
+const log_left_interrupted = embed "golden/before_renumbering/interrupted/"
+
+test "a wait from before renumbering was made by no boot, so the first poll renumbers it" {
+  with_server(() => {
+    send_sigterm()
+    for (name, contents) in log_left_waiting { write_file("data/{name}", contents) }
+
+    start([])
+    boot = each(7, 0)
+    expect send("left {boot} 4 poll") == "left 5 wait 1 3 8.0 burn"
+    expect send("left {boot} 5 poll") == "left 5 wait 1 3 8.0 burn"
+  })
+}
+
+test "a late off completes a strip that was interrupted before there was renumbering" {
+  with_server(() => {
+    send_sigterm()
+    for (name, contents) in log_left_interrupted { write_file("data/{name}", contents) }
+
+    start([])
+    expect send("left 8 2 poll") == "left 3 interrupted 0 3 8.0"
+    if each(false, true) { restart() }
+    expect send("left 7 1 off") == "left 4 wait 1 3 16.0"
+  })
+}

@@ -84,6 +84,21 @@ fn drop_every_burn(socket: net.Socket) {
   }
 }
 
+// The timer reboots again and again while the longest sheet is interrupted, and each poll is the
+// longest report. The `off` from before all of that still completes the strip.
+fn renumber_largest_sheet(socket: net.Socket) {
+  name = "n".repeat(32)
+  boot = u64.max_value()
+  tag = u64.max_value()
+  _ = send(socket, "{name} {boot} 240 start 80000 1/1000 100")
+  for reboots in 1..=1000 {
+    report = "{name} {boot - u64(reboots)} {240 + reboots} poll #{tag}".pad_end(512)
+    check(socket, report, "{name} {241 + reboots} interrupted 0 100 80000.0 #{tag}")
+  }
+
+  check(socket, "{name} {boot} 241 off", "{name} 1242 wait 1 100 80055.5")
+}
+
 fn main() {
   port = settings.port("PORT") else panic("PORT isn't set")
   killed = start_server(port)
@@ -100,6 +115,7 @@ fn main() {
   check(socket, "extra 7 0 start 8 1 2", "extra 0 refused too-many-enlargers")
   run_largest_print(socket)
   drop_every_burn(socket)
+  renumber_largest_sheet(socket)
   check(socket, "e1 7 2 press", "e1 3 expose 1 100 8.5 7")
   for n in 2..max_enlargers { check(socket, "e{n} 7 1 poll", "e{n} 1 expose 0 100 8.0 7") }
 
