@@ -423,7 +423,10 @@ type Few = Int where 1 <= it <= 3
 type Adjustment = dodge | burn(stops: Few)
 type Adjustments = List<Adjustment> where it.size <= 4
 
-// With `run`, the printer does what the display asks for, that many times over.
+type LateEvent = poll | off | press | redo | drop | cancel
+
+// With `run`, the printer does what the display asks for, that many times over. With `late`, the
+// network holds a report up while the timer reboots.
 type Action =
   | start(seconds: Few, strips: Few)
   | print(strip: UpToThree, adjustments: Adjustments)
@@ -431,6 +434,7 @@ type Action =
   | drop
   | cancel
   | reboot
+  | late(event: LateEvent, reboots: Few)
   | restart
 
 type Actions = List<Action> where it.size <= 40
@@ -442,28 +446,42 @@ data Notebook {
   done: Size = 0,
   display: Text = "idle",
   boot: Int = 1,
+  number: Int = 0,                // the standing order's
+  made_by: Int = 0,               // the boot whose report made it
+  exposure: (Int, Int) = (0, 0),  // the boot and number of the latest order to expose
 }
 
 fn Notebook.order(self) -> Text {
   if @display is "idle" | "finished" { return @display }
   (time, word) = @steps[@done]
-  boot = if @display == "expose" { " {@boot}" } else { "" }
+  boot = if @display == "expose" { " {@exposure.0}" } else { "" }
   "{@display} {@done} {@steps.size} {time / 10}.{time % 10}{boot}{word}"
 }
 
-fn Notebook.begin(edit self, take steps: List<(Int, Text)>) -> Text {
-  self = Notebook { ..self, steps, done: 0, display: "expose" }
+fn Notebook.new_order(edit self, boot: Int) -> Text {
+  @number += 1
+  @made_by = boot
+  if @display == "expose" { @exposure = (boot, @number) }
   @order()
 }
 
-// Returns the answer that the event should get.
-fn Notebook.note(edit self, event: Str) -> Text {
+fn Notebook.begin(edit self, boot: Int, take steps: List<(Int, Text)>) -> Text {
+  self = Notebook { ..self, steps, done: 0, display: "expose" }
+  @new_order(boot)
+}
+
+// Returns the answer that the report should get.
+fn Notebook.note(edit self, boot: Int, quoted: Int, event: Str) -> Text {
+  ends_exposure =
+    event == "off" and @display is "expose" | "interrupted" and (boot, quoted) == @exposure
+  if quoted < @number and not ends_exposure { return @order() }
+
   is_free = @display is "idle" | "finished"
   words = event.words().list()
   numbers = words.filter_map(word => word.to_int())
   match (words[0], @display[..]) {
     ("start", _) if is_free =>
-      return @begin(List.filled_by(numbers[2], n => ((10 * numbers[0]) << n, "")))
+      return @begin(boot, List.filled_by(numbers[2], n => ((10 * numbers[0]) << n, "")))
     ("print", _) if is_free => {
       total = @test.get(numbers[0]) else return "refused no-such-strip"
       var steps = List<(Int, Text)>()
@@ -480,15 +498,16 @@ fn Notebook.note(edit self, event: Str) -> Text {
       plain = total - steps.sum(((time, word)) => if word == " dodge" { time } else { 0 })
       if plain < 1 { return "refused bad-settings" }
       steps.insert(0, (plain, " plain"))
-      return @begin(steps)
+      return @begin(boot, steps)
     }
-    ("off", "expose") => {
+    ("off", _) if ends_exposure => {
       @done += 1
       if @steps[0].1 == "" { @test = @steps[..@done].map(((time, _)) => time) }
       @display = if @done == @steps.size { "finished" } else { "wait" }
     }
-    ("poll", "expose") => @display = "interrupted"  // The test only polls after a reboot.
-    ("poll" | "off", _) => {}
+    ("poll", "expose") if boot != @exposure.0 => @display = "interrupted"
+    ("poll" | "off", "wait" | "interrupted") if boot != @made_by => {}  // It's given again.
+    ("poll" | "off", _) => return @order()
     ("press", "wait") | ("redo", "interrupted") => @display = "expose"
     ("drop", "wait") if @steps[@done].1 == " burn" => {
       @steps.remove(@done)
@@ -498,14 +517,31 @@ fn Notebook.note(edit self, event: Str) -> Text {
     else => return "refused wrong-key"
   }
 
-  @order()
+  @new_order(boot)
 }
 
+fn Controller.compare_report(
+  edit self,
+  edit notebook: Notebook,
+  boot: Int,
+  quoted: Int,
+  event: Str,
+) {
+  answer = notebook.note(boot, quoted, event)
+  for _ in 0..2 {
+    expect @reply_to("left {boot} {quoted} {event}") == "left {notebook.number} {answer}\n"
+  }
+}
+
+// Compares a report that arrives at once.
 fn Controller.compare(edit self, edit notebook: Notebook, event: Str) {
-  report = "left {notebook.boot} {@enlarger("left").sequence} {event}"
-  reply = @reply_to(report)
-  expect reply == "left {@enlarger("left").sequence} {notebook.note(event)}\n"
-  expect @reply_to(report) == reply
+  Notebook { boot, number, .. } = notebook
+  @compare_report(edit notebook, boot, number, event)
+}
+
+fn Controller.compare_reboot(edit self, edit notebook: Notebook) {
+  notebook.boot += 1
+  for _ in 0..2 { @compare(edit notebook, "poll") }
 }
 
 test "tests and prints in any order agree with a printer's notebook" (
@@ -548,9 +584,11 @@ test "tests and prints in any order agree with a printer's notebook" (
       }
       :drop => controller.compare(edit notebook, "drop")
       :cancel => controller.compare(edit notebook, "cancel")
-      :reboot => {
-        notebook.boot += 1
-        controller.compare(edit notebook, "poll")
+      :reboot => controller.compare_reboot(edit notebook)
+      :late(event, reboots) => {
+        Notebook { boot, number, .. } = notebook
+        for _ in 0..reboots { controller.compare_reboot(edit notebook) }
+        controller.compare_report(edit notebook, boot, number, event.name)
       }
       :restart => controller = Journal.restart()
     }

@@ -449,6 +449,16 @@ pub proof fn a_withdrawn_key_never_acts(
   claim later.decide(key) is :stay
 }
 
+// No poll lights the lamp, or changes the printer's place, steps or latest test.
+pub proof fn a_poll_is_harmless(before: Enlarger, after: Enlarger, report: Report) {
+  require report.event is :poll and before.decide(report) is :become(next) and after == next
+  claim after.order() is :wait(_) | :interrupted(_)
+  claim after.completed == before.completed
+    and after.times == before.times
+    and after.kinds == before.kinds
+    and after.latest_test() == before.latest_test()
+}
+
 // Whatever is reported during a print, and whatever a Print key does, the latest test stays as it
 // is.
 pub proof fn no_print_changes_the_test(before: Enlarger, after: Enlarger, report: Report) {
