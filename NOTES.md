@@ -1,5 +1,6 @@
 # Notes
 ## Open questions
+- **Does a poll that gets `later` count as heard, for rule 13?** It's taken not to. A new number is saved like any order, so while the disk is failing, the old one stands. A withdrawn key then still acts if it arrives after the disk recovers, and before the timer's next poll. Remembering the poll without saving it would close that gap only until a restart.
 - **Should Drop be able to take out a dodge?** The ticket for Drop asks for any waiting step, though its cases only drop burns. A dodge's time is part of T, so without it the whole print would be too light, against rule 7, which that ticket doesn't name. So Drop is refused at a dodge, as `wrong-key`. To allow it, rule 7 needs an exception, or the dodge's time needs somewhere to go.
 
 ## Rules that must always hold
@@ -15,6 +16,8 @@
 10. Drop never lights the lamp.
 11. One press of Drop takes out one step at most, however often its report arrives.
 12. A step that I've dropped is still gone after any restart.
+13. Once the controller has heard my timer's new boot poll with the standing order's number, in a sheet that's under way, no key from before I switched off ever takes effect, even after a restart.
+14. Giving an order again never lights the lamp, and never changes my place, my steps or my latest test.
 
 A print is a sheet whose strips are its steps, so rules 2 to 6 hold for it too.
 
@@ -26,9 +29,10 @@ A print is a sheet whose strips are its steps, so rules 2 to 6 hold for it too.
 - A print's limit of a day is on T and on each step by itself, so T and a burn may come to more. T is judged once it's rounded, so half of 0.1 seconds is allowed.
 - Start and Print are refused while a sheet is under way, so that a slip can't lose the printer's place. Cancel first.
 - A strip that a timer's reboot interrupts waits for Redo or Cancel, since nobody can tell how much light it got. An ordinary button press won't expose it again.
-- A sheet never expires, and nor does a key press. One that's made while the controller is down takes effect when it's back, unless the timer has been switched off.
+- A sheet never expires, and nor does a key press. One that's made while the controller is down takes effect when it's back, unless it has been withdrawn by rule 13. Switching off isn't enough by itself, and README.md gives the limits.
 - A key that a timer takes before it has heard any order does nothing, unless that enlarger has never had a sheet.
-- If a lamp-off report arrives after the news of a reboot, and before Redo or Cancel, the strip counts as complete.
+- If a lamp-off report arrives after the news of a reboot, and before Redo or Cancel, the strip counts as complete, however often the order has been renumbered.
+- A standing `wait` or `interrupted` in data from before renumbering was made by no boot, so the first `poll` or `off` that quotes it renumbers it.
 - The version before prints didn't keep a test once another sheet was started. If its data ends with a sheet that has no complete strip, the test before that is taken from the log's older records. If that version had already compacted those away, there's no test to print from.
 - The controller keeps up to 10,000 enlargers, each from its first Start, and never forgets one. Names are case-sensitive.
 - If the data folder is lost, cut short or restored from a backup, sequence numbers and sheets go back. A timer that has stayed on gets `unknown-sequence`, but one that has been switched off gets no warning. The cure is to switch every timer off and on, and cancel its sheet.

@@ -4,7 +4,7 @@ A UDP controller that runs f-stop test strips on a darkroom's enlarger timers, a
     stet build
     tmp/main --listen 127.0.0.1:7300 --data data
 
-For real timers, listen on the machine's address on the darkroom's network. There's no sign-in, so keep that network private. The folder `data` holds each enlarger's progress and latest test. Data from before there were prints still opens, but that version can't read what this one saves, so copy the folder first if you may go back.
+For real timers, listen on the machine's address on the darkroom's network. There's no sign-in, so keep that network private. The folder `data` holds each enlarger's progress and latest test. Data from earlier versions still opens, but they can't read what this one saves, so copy the folder first if you may go back.
 
 You can play a timer from bash. This starts three strips from 8 seconds, a third of a stop apart:
 
@@ -35,7 +35,7 @@ Each datagram is one line of at most 512 bytes. The printer's dials and keys are
 | `drop` | Take the waiting burn out of this print. See Dropping a step, below. |
 | `cancel` | Give up this sheet. |
 
-Keys don't expire. One that's pressed while the controller is down takes effect when it's back, and the timer takes no other key meanwhile. Switching the timer off withdraws it. If it had already got through, the lamp still stays off, and an exposure that it asked for shows as `interrupted`.
+Keys don't expire. One that's pressed while the controller is down takes effect when it's back, and the timer takes no other key meanwhile. Switching the timer off and on may withdraw it. See Withdrawing a key, below.
 
 ### Replies: `NAME SEQUENCE ORDER #TAG`
 Each new order has the next sequence number. Strips count from 0.
@@ -84,6 +84,20 @@ A dodge can't be dropped, since its time is part of T, and the whole print would
 
 Drop's SEQUENCE is judged as any key's is, and from another boot at an order to expose, it tells of the reboot. Otherwise it's refused as `wrong-key` at a dodge, during a test sheet, while the lamp is lit, at an interrupted step, and with no sheet under way.
 
+### Withdrawing a key
+The network may still hold a key after its timer has been switched off. So when a `poll` or `off` quotes a standing `wait` or `interrupted`, and comes from another boot than the report that made that order, the order is *renumbered*: it's given again under the next number, and that report has then made it. Nothing else about the sheet changes, and any key from before now answers an older order, and does nothing. In the print above:
+
+    timer left 8 0 poll      # left 9 wait 1 2 3.0 dodge
+    timer left 8 9 poll      # left 10 wait 1 2 3.0 dodge
+    timer left 7 9 cancel    # left 10 wait 1 2 3.0 dodge
+
+A key that answers the standing order works from any boot. One that's pressed just as the order is renumbered does nothing, so press it again. `idle` and `finished` are never renumbered.
+
+**Switching off doesn't always withdraw a key, so read the display before you go on.**
+- A key still acts if it arrives before the new boot has polled with the standing order's number. That poll follows the first order that the timer shows, so the display may change once more. A burn or the whole sheet may then be gone.
+- A withdrawn Start or Print may still begin a sheet, even after that poll.
+- The lamp stays off either way, and an exposure that the key asked for shows as `interrupted`.
+
 ### What a timer must do
 It needs to remember nothing through a reboot.
 1. Report at once when something happens, and again every half second. Repeat an event until it heeds an order or a refusal, and take no other key meanwhile.
@@ -108,10 +122,15 @@ These rules say what the controller does with a report, and what it answers. A s
 
 **Going through a sheet**
 - Only the right key, in answer to the standing order, makes a new order to expose. For an interrupted strip, that key is Redo.
-- A strip is completed exactly when the boot that was told to expose it reports `off` for that exposure, unless the printer has chosen Redo or Cancel since. No other report moves a sheet on, except a Drop.
+- A strip is completed exactly when the boot that was told to expose it reports `off` for that exposure, unless the printer has chosen Redo or Cancel since. That holds however often the order has been renumbered. No other report moves a sheet on, except a Drop.
 - Drop, in answer to the standing `wait` for a burn, takes out that step and no other. The rest keep their times, kinds and order. Drop takes out nothing at any other time, and never makes a new order to expose.
 - Cancel, in answer to the standing order, gives up a sheet that's under way. Nothing else gives one up.
 - If another boot answers the standing order to expose, with anything but Cancel, the strip is interrupted.
+
+**Withdrawing a key**
+- A `wait` or `interrupted` is renumbered exactly when a `poll` or `off` quotes it, from another boot than the one that made it. One from an earlier version's data was made by no boot.
+- Once a boot's poll of the standing order has been answered, in a sheet that's under way, no key from before that boot does anything. This takes it that a BOOT is never used twice, and that a key quotes an order that its timer had heard.
+- Renumbering never makes an order to expose, and never changes the sheet's place, its steps or the latest test. Nor does any poll.
 
 **Printing from a test**
 - A print is only made from a complete strip of the latest test.
@@ -136,7 +155,7 @@ These rules say what the controller does with a report, and what it answers. A s
 - The server would end if an enlarger reached 2^56 orders, sooner than use a number twice.
 
 ## What's only tested
-- That a restart loads what was saved, and so resumes at the right strip or step with the same latest test and without any dropped step, and that compacting the log keeps every enlarger. Simulations kill the server, cut its power and break its disk.
-- That the latest test is found in a log that the version before prints wrote, and that a print goes on from a log that the version before Drop wrote.
-- That the timers' rules are enough. With the first four, the paper gets each strip once and in order, unless the printer chooses Redo or Drop, a print loses at most one burn for each press of Drop, and no sheet gets stuck. With the fifth too, a key that a timer has given up never takes effect, and a timer never shows an order that had been replaced before it started. The tests' timers keep just those rules, and reboot. Their printers cancel, press wrong keys, and run two tests and two prints, or else a print whose burns they drop. The network loses, copies and reorders datagrams, brings back old ones, and gives each timer the others' replies. The club's own timers have to keep those rules too, since the controller can't stop the network from copying a reply.
+- That a restart loads what was saved, and so resumes at the right strip or step with the same latest test, without any dropped step and with withdrawn keys still out of date, and that compacting the log keeps every enlarger. Simulations kill the server, cut its power and break its disk.
+- That the latest test is found in a log that the version before prints wrote, and that a sheet goes on from the logs that the versions before Drop and before renumbering wrote.
+- That the timers' rules are enough. With the first four, the paper gets each strip once and in order, unless the printer chooses Redo or Drop, a print loses at most one burn for each press of Drop, and no sheet gets stuck. With the fifth too, a key that a timer has given up never takes effect, and a timer never shows an order that had been replaced before it started. The tests' timers keep just those rules, and reboot. Their printers pause, cancel, press wrong keys, and run two tests and two prints, or else a print whose burns they drop. The network loses, copies and reorders datagrams, brings back old ones, and gives each timer the others' replies. The club's own timers have to keep those rules too, since the controller can't stop the network from copying a reply.
 - Reading and writing the datagrams, including whether a Print is in the right form, that each report is handled and its reply goes to its sender, the limits on sizes, and the exit codes.
