@@ -1,7 +1,6 @@
 # Notes
 ## Open questions
 - **Does a poll that gets `later` count as heard, for rule 13?** It's taken not to. A new number is saved like any order, so while the disk is failing, the old one stands. A withdrawn key then still acts if it arrives after the disk recovers, and before the timer's next poll. Remembering the poll without saving it would close that gap only until a restart.
-- **Should Drop be able to take out a dodge?** The ticket for Drop asks for any waiting step, though its cases only drop burns. A dodge's time is part of T, so without it the whole print would be too light, against rule 7, which that ticket doesn't name. So Drop is refused at a dodge, as `wrong-key`. To allow it, rule 7 needs an exception, or the dodge's time needs somewhere to go.
 
 ## Rules that must always hold
 1. A test sheet's strip n, counting from 0, gets the base time × 2^(n × increment), to the nearest tenth of a second, and never less than the strip before it.
@@ -36,10 +35,13 @@ A print is a sheet whose strips are its steps, so rules 2 to 6 hold for it too.
 - The version before prints didn't keep a test once another sheet was started. If its data ends with a sheet that has no complete strip, the test before that is taken from the log's older records. If that version had already compacted those away, there's no test to print from.
 - The controller keeps up to 10,000 enlargers, each from its first Start, and never forgets one. Names are case-sensitive.
 - If the data folder is lost, cut short or restored from a backup, sequence numbers and sheets go back. A timer that has stayed on gets `unknown-sequence`, but one that has been switched off gets no warning. The cure is to switch every timer off and on, and cancel its sheet.
-- The exit code is 0 after SIGTERM, 2 for a bad option, 3 if another server has the data, 4 if the data is damaged other than at its end, and 1 for any other failure.
+- The exit code is 0 after SIGTERM, or 101 if standard output was closed or full. It's 2 for a bad option or a data folder that there's no permission to create, 3 if another server has the data, and 4 if the data is damaged other than at its end, or is a later version's. A panic gives 101, running out of memory 102, and any other failure 1.
 
 ## Limits that the owner has accepted
+These are settled, and they cover every rule above.
+- A dodge can't be dropped. The plain step and dodges always add up to T.
 - README.md's protocol, with its five timer rules, is the club's. The network can copy a command, so the rules above need the timers to keep their part.
-- A report without a tag is served. Its timer can take a late reply for the answer to its latest key, which may then take effect though it seemed refused. After a reboot, it can also show an old order until the controller answers.
-- A log that has lost its end, as by an unfinished copy, needn't be noticed. The server then starts at an earlier strip, perhaps with no warning, and a timer that has been switched off since would expose that strip again.
+- A report without a tag is served. Its timer can take a late reply for the answer to its latest key, which may then take effect though it seemed refused. It can take an earlier key's `expose` for the answer to Drop. After a reboot, it can also show an old order until the controller answers.
+- A log that has lost its end, as by an unfinished copy, needn't be noticed. The server then starts at an earlier strip, perhaps with no warning, and a timer that has been switched off since would expose that strip again. A dropped burn may come back, and a key that was refused as `unknown-sequence` may act later.
+- Two timers with one name spoil each other's sheets, and the controller doesn't notice.
 - The network is trusted. Anyone there can cancel a sheet, take all 10,000 enlargers' places for good, or hold every timer up for seconds with 100 Starts a second, since the longest sheet takes some 30 ms to work out.

@@ -19,7 +19,7 @@ You can play a timer from bash. This starts three strips from 8 seconds, a third
 Each datagram is one line of at most 512 bytes. The printer's dials and keys are on the timer. A timer sends a *report*, and the controller replies with that enlarger's standing *order*. A datagram that isn't a report gets no reply.
 
 ### Reports: `NAME BOOT SEQUENCE EVENT #TAG`
-- NAME is the enlarger's own, of up to 32 letters, digits, `-` and `_`.
+- NAME is the enlarger's own, of up to 32 letters, digits, `-` and `_`. **Never give two timers one name.** The controller takes them for one timer that keeps rebooting, so they spoil each other's sheets, and nothing is logged.
 - BOOT is a number under 2^64 that the timer picks each time it starts, and has never used before.
 - SEQUENCE is the number of the newest order that it has heard in this boot, or 0 if there's none.
 - TAG is a number under 2^64 that the reply repeats. If a report leaves out `#TAG`, as those above do, so does its reply.

@@ -54,3 +54,11 @@ I didn't try real power cuts, or any network but loopback.
 2. **Two timers that are given the same name spoil each other's sheets, and nothing is logged.** After `left 7 0 start 8 1 3 #1`, the other timer's `left 9 1 poll #50` makes the strip `interrupted` while its lamp is lit. If the first timer heeds that order, its `left 7 2 off #1` only gets the same order back, so by timer rule 1 it takes no more keys. README.md does say that a name is the enlarger's own. Is that enough?
 
 Some exit codes differ from NOTES.md's, and I didn't count them, since they're the library's way of starting and stopping. SIGTERM gives 101 if standard output was closed or full, and a `--data` folder that can't be opened gives 1 or 2, depending on why.
+
+## Settled by the owner, 2027-01-07
+No question from the two reviews above is still open. NOTES.md has the rules and limits.
+- **A dodge** can't be dropped.
+- **The accepted limits** on a log that has lost its end, and on timers without tags, cover every rule.
+- **Switching off** withdraws a key once the new boot has polled the standing order of a sheet that's under way. Renumbering that order mends the bug above, and README.md says when a key still acts.
+- **Two timers with one name** go unnoticed, and README.md warns of it.
+- **The exit codes** stay as they are, and NOTES.md now gives the ones that it had left out.

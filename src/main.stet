@@ -16,8 +16,7 @@ data Options is cli.Cli {
   data: cli.File,       // the folder that keeps each enlarger's progress
 }
 
-// The exit code is 2 for a bad option, 3 if the data is in use, 4 if it's damaged, and 1 for any
-// other failure.
+// NOTES.md lists the exit codes.
 fn main() {
   Options { listen: address, data } = cli.read<Options>("darkroom")
   _serving = serving.begin()
