@@ -35,6 +35,8 @@ Each datagram is one line of at most 512 bytes. The printer's dials and keys are
 | `drop` | Take the waiting burn out of this print. See Dropping a step, below. |
 | `cancel` | Give up this sheet. |
 
+Start and Print are refused as `wrong-key` while a sheet is under way, so that a slip can't lose the printer's place. Cancel the sheet first.
+
 Keys don't expire. One that's pressed while the controller is down takes effect when it's back, and the timer takes no other key meanwhile. Switching the timer off and on may withdraw it. See Withdrawing a key, below.
 
 ### Replies: `NAME SEQUENCE ORDER #TAG`
@@ -43,9 +45,9 @@ Each new order has the next sequence number. Strips count from 0.
 | Order | It means |
 |-|-|
 | `idle`, `finished` | There's no sheet, or it has no strip left to expose. Start or Print begins another. |
-| `expose STRIP STRIPS SECONDS BOOT` | Light the lamp for that long. |
+| `expose STRIP STRIPS SECONDS BOOT` | Light the lamp for that long. It's the strip's whole time, and not an addition to what earlier strips gave. |
 | `wait STRIP STRIPS SECONDS` | That strip is next, once the printer moves the paper and presses the button. |
-| `interrupted STRIP STRIPS SECONDS` | The timer rebooted, and that strip may have had none, some or all of its light. The printer chooses Redo or Cancel. If it had all of it, cap the lens and press Redo. |
+| `interrupted STRIP STRIPS SECONDS` | The timer rebooted, and that strip may have had none, some or all of its light. It waits for Redo or Cancel, and the ordinary button won't expose it again. If it had all of it, cap the lens and press Redo. |
 
 Two replies aren't orders, and quote the report's own SEQUENCE:
 - `later` means that the controller's disk is failing. The timer goes on repeating its report.
@@ -72,7 +74,7 @@ Print's SEQUENCE is judged as any key's is. Then the first of these that fits ap
 1. While a sheet or print is under way, it's treated as Start is.
 2. `bad-settings` if it isn't in the form above, or STRIP isn't a whole number from 0 to 99.
 3. `no-such-strip` if the latest test has no such complete strip, or there's no test.
-4. `bad-settings` if T or any step would be under 0.1 seconds or over a day.
+4. `bad-settings` if T or any step would be under 0.1 seconds or over a day. Each is judged by itself, once it's rounded. So T and a burn may come to more than a day, and half of 0.1 seconds is allowed.
 
 ### Dropping a step: `drop`
 In answer to a print's `wait` for a burn, Drop takes that step out of the print. The later steps move up one place and keep their times, and STRIPS is one less. The reply is a new order: `wait` for the step that's now next, or `finished` if none is left. Several burns may be dropped in a row. In the print above:
@@ -95,6 +97,7 @@ A key that answers the standing order works from any boot. One that's pressed ju
 
 **Switching off doesn't always withdraw a key, so read the display before you go on.**
 - A key still acts if it arrives before the new boot has polled with the standing order's number. That poll follows the first order that the timer shows, so the display may change once more. A burn or the whole sheet may then be gone.
+- A poll that gets `later` doesn't count as heard, since the new number wasn't saved. A withdrawn key still acts if it arrives after the disk recovers, and before the timer's next poll.
 - A withdrawn Start or Print may still begin a sheet, even after that poll.
 - The lamp stays off either way, and an exposure that the key asked for shows as `interrupted`.
 
