@@ -607,3 +607,68 @@ test "a late off completes a strip that was interrupted before there was renumbe
     expect send("left 7 1 off") == "left 4 wait 1 3 16.0"
   })
 }
+
+test "a poll that gets later doesn't count as heard, so a withdrawn key can still act" {
+  with_server(() => {
+    _ = send("left 7 0 start 8 1 2")
+    expect send("left 7 1 off") == "left 2 wait 1 2 16.0"
+    set_disk_fault(each(DiskFault.full, :error))
+    expect send("left 8 2 poll") == "left 2 later"
+    set_disk_fault(:ok)
+    expect send("left 7 2 cancel") == "left 3 idle"
+  })
+}
+
+test "a timer reboots again and again, through late reports, Redo, Drop and Cancel" {
+  with_server(() => {
+    // After several renumberings, a late `off` completes the last strip, which can be printed from.
+    expect send("end 7 0 start 6 1/2 1") == "end 1 expose 0 1 6.0 7"
+    expect send("end 8 1 poll") == "end 2 interrupted 0 1 6.0"
+    expect send("end 9 2 poll") == "end 3 interrupted 0 1 6.0"
+    expect send("end 10 3 off") == "end 4 interrupted 0 1 6.0"
+    expect send("end 11 4 poll") == "end 5 interrupted 0 1 6.0"
+    restart()
+    expect send("end 7 3 off") == "end 5 interrupted 0 1 6.0"
+    expect send("end 7 1 off") == "end 6 finished"
+    expect send("end 11 6 print 0") == "end 7 expose 0 1 6.0 11 plain"
+    expect send("end 11 7 off") == "end 8 finished"
+
+    // A withdrawn Start begins a sheet for the old boot. It's interrupted, and the test is kept.
+    expect send("end 12 8 poll #2") == "end 8 finished #2"
+    expect send("end 11 8 start 20 1 2 #1") == "end 9 expose 0 2 20.0 11 #1"
+    expect send("end 12 8 poll #2") == "end 9 expose 0 2 20.0 11 #2"
+    expect send("end 12 9 poll #2") == "end 10 interrupted 0 2 20.0 #2"
+    expect send("end 12 10 cancel #3") == "end 11 idle #3"
+    expect send("end 12 11 print 0 #4") == "end 12 expose 0 1 6.0 12 plain #4"
+
+    // Another boot's Cancel gives up an exposure at once, and its badly set Start tells of the
+    // reboot. A late `off` after Cancel completes nothing.
+    expect send("end 13 12 cancel") == "end 13 idle"
+    expect send("end 12 12 off") == "end 13 idle"
+    expect send("end 13 13 start 9 1 2") == "end 14 expose 0 2 9.0 13"
+    expect send("end 14 14 start 0 1 2") == "end 15 interrupted 0 2 9.0"
+    expect send("end 14 15 cancel") == "end 16 idle"
+    expect send("end 13 14 off") == "end 16 idle"
+
+    // T is 8.5, from the strip of 6 seconds. A renumbered dodge still can't be dropped. A new
+    // boot's Drop makes the next order, so that boot's poll doesn't renumber it.
+    expect send("end 14 16 print 0 plus 1/2 dodge 1/2 burn 1/3 dodge 1/4")
+      == "end 17 expose 0 4 4.6 14 plain"
+    expect send("end 14 17 off") == "end 18 wait 1 4 2.5 dodge"
+    expect send("end 15 18 poll") == "end 19 wait 1 4 2.5 dodge"
+    expect send("end 15 19 drop") == "end 19 refused wrong-key"
+    expect send("end 15 19 press") == "end 20 expose 1 4 2.5 15 dodge"
+    expect send("end 15 20 off") == "end 21 wait 2 4 2.2 burn"
+    expect send("end 16 21 drop") == "end 22 wait 2 3 1.4 dodge"
+    expect send("end 16 22 poll") == "end 22 wait 2 3 1.4 dodge"
+
+    // After Redo, only the second exposure's late `off` completes the step.
+    expect send("end 16 22 press") == "end 23 expose 2 3 1.4 16 dodge"
+    expect send("end 17 23 poll") == "end 24 interrupted 2 3 1.4 dodge"
+    expect send("end 17 24 redo") == "end 25 expose 2 3 1.4 17 dodge"
+    expect send("end 18 25 poll") == "end 26 interrupted 2 3 1.4 dodge"
+    expect send("end 19 26 poll") == "end 27 interrupted 2 3 1.4 dodge"
+    expect send("end 16 23 off") == "end 27 interrupted 2 3 1.4 dodge"
+    expect send("end 17 25 off") == "end 28 finished"
+  })
+}
