@@ -29,7 +29,12 @@ pub type Event =
 pub data Report { boot: Boot, sequence: Size, event: Event }
 
 // An exposure is for one boot of the timer, since a timer that reboots forgets what it has done.
-pub type Phase = idle | exposing(Boot) | waiting | interrupted(Boot) | finished
+pub type Phase =
+  | idle
+  | exposing(exposure_boot: Boot)
+  | waiting
+  | interrupted(exposure_boot: Boot)  // the boot that was told to expose, and not the new one
+  | finished
 
 pub type Enlarger {
   pub readonly sequence: Size = 0,
@@ -43,7 +48,10 @@ pub type Enlarger {
 
   // The boot whose report made the standing order. A record from before renumbering has none.
   pub readonly made_by: Boot? = none,
-  pub readonly renumberings: Size = 0,  // how many times the standing order has been given again
+
+  // How many times the standing order has been given again. It's kept so that a late `off` can
+  // still be matched to its exposure, by `interrupted_sequence`.
+  pub readonly renumberings: Size = 0,
 }
   where phase is :idle
       or if phase is :finished { completed == times.size } else { completed < times.size },
@@ -57,26 +65,9 @@ pub fn Enlarger.new() -> Enlarger { Enlarger {} }
 
 pub fn Enlarger.is_print(self) -> Bool { not @kinds.is_empty() }
 
-// Returns the number that the standing order had when it was first given.
-fn Enlarger.first_sequence(self) -> Size { @sequence - @renumberings }
-
 // Returns the times of the latest test's complete strips. The list is empty if there's no test.
 pub fn Enlarger.latest_test(self) -> List<Tenths> {
   if not @is_print() and @completed > 0 { @times[..@completed] } else { @earlier_test }
-}
-
-// A record from before there were prints has no `earlier_test`, so if its sheet has no complete
-// strip, the latest test is in the record before it. Any other record is returned as it is.
-pub fn Enlarger.loaded_after(self, previous: Enlarger) -> Enlarger {
-  claim identical(result, Enlarger { ..self, earlier_test: result.earlier_test })
-  claim result.latest_test()
-    == if @latest_test().is_empty() { previous.latest_test() } else { @latest_test() }
-
-  if @latest_test().is_empty() {
-    Enlarger { ..self, earlier_test: previous.latest_test() }
-  } else {
-    self
-  }
 }
 
 // Only a print's steps have a `kind`.
@@ -136,13 +127,14 @@ pub type Decision = become(Enlarger) | stay | refuse(Refusal)
 // What's proved of this is in enlarger_claims.stet.
 pub fn Enlarger.decide(self, report: Report) -> Decision {
   if report.sequence > @sequence { return :refuse(:unknown_sequence) }
-  if @is_lamp_off(report) { return @complete_strip(report.boot) }
+  if @ends_exposure(report) { return @complete_strip(report.boot) }
   if report.sequence < @sequence { return :stay }
 
   match (@phase, report.event) {
     (:exposing(_) | :waiting | :interrupted(_), :cancel) => @enter(:idle, report.boot)
     // Only a later boot can have seen this order, so the one that it was for is gone.
-    (:exposing(boot), _) if boot != report.boot => @enter(:interrupted(boot), report.boot)
+    (:exposing(exposure_boot), _) if exposure_boot != report.boot =>
+      @enter(:interrupted(exposure_boot), report.boot)
     // The network may still hold a key that answers this order, from before the timer rebooted.
     (:waiting | :interrupted(_), :poll | :lamp_off) if @made_by != report.boot =>
       @renumber(report.boot)
@@ -156,48 +148,57 @@ pub fn Enlarger.decide(self, report: Report) -> Decision {
   }
 }
 
-// Whether the report ends the latest exposure. One that's held up can arrive after the news of a
-// reboot, which made the order that followed that exposure.
-fn Enlarger.is_lamp_off(self, report: Report) -> Bool {
+// Whether the report is the `off` for the latest exposure. One that's held up can arrive after the
+// news of a reboot.
+fn Enlarger.ends_exposure(self, report: Report) -> Bool {
   report.event is :lamp_off and match @phase {
     :exposing(boot) => report.boot == boot and report.sequence == @sequence
-    :interrupted(boot) => report.boot == boot and report.sequence == @first_sequence() - 1
+    :interrupted(boot) => report.boot == boot and report.sequence == @interrupted_sequence()
     :idle | :waiting | :finished => false
   }
 }
 
+// Returns the number of the order to expose that was interrupted. Since then there has been one
+// order for the news of the reboot, and one for each renumbering.
+fn Enlarger.interrupted_sequence(self) -> Int { @sequence - @renumberings - 1 }
+
 // Every new order starts from this, which numbers it and notes whose report made it.
-fn Enlarger.next_order(self, boot: Boot) -> Enlarger {
+fn Enlarger.next_order(self, made_by: Boot) -> Enlarger {
   sequence = Size.of(@sequence + 1) else panic("an enlarger never gets 2^56 orders")
-  Enlarger { ..self, sequence, made_by: boot, renumberings: 0 }
+  Enlarger { ..self, sequence, made_by, renumberings: 0 }
 }
 
-fn Enlarger.renumber(self, boot: Boot) -> Decision {
-  :become(Enlarger { ..@next_order(boot), renumberings: @renumberings + 1 })
+fn Enlarger.renumber(self, made_by: Boot) -> Decision {
+  :become(Enlarger { ..@next_order(made_by), renumberings: @renumberings + 1 })
 }
 
-fn Enlarger.enter(self, phase: Phase, boot: Boot) -> Decision {
+fn Enlarger.enter(self, phase: Phase, made_by: Boot) -> Decision {
   proved require @completed < @times.size and phase is not :finished
 
-  :become(Enlarger { ..@next_order(boot), phase })
+  :become(Enlarger { ..@next_order(made_by), phase })
 }
 
-fn Enlarger.complete_strip(self, boot: Boot) -> Decision {
+fn Enlarger.complete_strip(self, made_by: Boot) -> Decision {
   proved require @completed < @times.size
 
   completed = @completed + 1
-  phase: Phase = if completed == @times.size { :finished } else { :waiting }
-  :become(Enlarger { ..@next_order(boot), phase, completed })
+  phase = phase_after_strip(completed, @times.size)
+  :become(Enlarger { ..@next_order(made_by), phase, completed })
 }
 
-fn Enlarger.drop_step(self, boot: Boot) -> Decision {
+fn Enlarger.drop_step(self, made_by: Boot) -> Decision {
   proved require @completed < @times.size and @is_print()
 
   var times = @times, kinds = @kinds
   times.remove(@completed)
   kinds.remove(@completed)
-  phase: Phase = if @completed == times.size { :finished } else { :waiting }
-  :become(Enlarger { ..@next_order(boot), phase, times, kinds })
+  phase = phase_after_strip(@completed, times.size)
+  :become(Enlarger { ..@next_order(made_by), phase, times, kinds })
+}
+
+// Returns the phase of a sheet whose latest strip has just been completed or dropped.
+fn phase_after_strip(completed: Size, strip_count: Size) -> Phase {
+  if completed == strip_count { :finished } else { :waiting }
 }
 
 fn Enlarger.start_test(self, plan: Plan?, boot: Boot) -> Decision {
@@ -228,4 +229,19 @@ fn Enlarger.start_sheet(
     kinds,
     earlier_test: @latest_test(),
   })
+}
+
+// This is only for loading old data. A record from before there were prints has no `earlier_test`,
+// so if its sheet has no complete strip, the latest test is in the record before it. Any other
+// record is returned as it is.
+pub fn Enlarger.loaded_after(self, previous: Enlarger) -> Enlarger {
+  claim identical(result, Enlarger { ..self, earlier_test: result.earlier_test })
+  claim result.latest_test()
+    == if @latest_test().is_empty() { previous.latest_test() } else { @latest_test() }
+
+  if @latest_test().is_empty() {
+    Enlarger { ..self, earlier_test: previous.latest_test() }
+  } else {
+    self
+  }
 }

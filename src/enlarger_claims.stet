@@ -4,6 +4,9 @@ part of enlarger
 
 spec fn Enlarger.is_under_way(self) -> Bool { @phase is not :idle | :finished }
 
+// The number that the standing order had when it was first given.
+spec fn Enlarger.first_sequence(self) -> Int { @sequence - @renumberings }
+
 // Whether the printer has the same place, the same steps and the same latest test.
 spec fn Enlarger.has_same_sheet(self, other: Enlarger) -> Bool {
   @completed == other.completed
