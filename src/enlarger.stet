@@ -10,8 +10,9 @@
 part enlarger_claims
 
 import bytes { Bytes }
+import ./f_stops { Tenths }
 import ./prints { Recipe, StepKind, untouched_light }
-import ./strips { Plan, Tenths }
+import ./strips { Plan }
 
 // A number that a timer picks each time it starts, and has never used before.
 pub type Boot = u64

@@ -1,6 +1,6 @@
-import ./strips { Increment }
+import ./f_stops { stops }
 
-const plan = Plan { base: 80, increment: Increment { numerator: 1, denominator: 2 }, strips: 2 }
+const plan = Plan { base: 80, increment: stops(1, 2), strips: 2 }
 const first = Strip { number: 0, of: 2, time: 80 }
 const second = Strip { number: 1, of: 2, time: 113 }
 
@@ -75,7 +75,7 @@ test "a late copy of a Cancel that was refused doesn't give up the next sheet" {
 }
 
 test "bad settings and a number that was never sent are refused" {
-  event = Event.start(each(none, some(Plan { ..plan, base: strips.max_tenths })))
+  event = Event.start(each(none, some(Plan { ..plan, base: f_stops.max_tenths })))
   expect Enlarger().decide(Report { boot: 7, sequence: 0, event }) is :refuse(:bad_settings)
   expect exposing().decide(Report { boot: 7, sequence: 2, event: :lamp_off })
     is :refuse(:unknown_sequence)

@@ -1,8 +1,9 @@
 import io
 import system { FakeDisk, FakeLog }
 import ./enlarger { Boot, Event, Report }
+import ./f_stops { stops }
 import ./prints { Recipe }
-import ./strips { Increment, Plan, StripCount }
+import ./strips { Plan, StripCount }
 
 with Fs, Disk, FileInfo, FileControl = FakeDisk.new(), Log = FakeLog.new()
 
@@ -12,15 +13,11 @@ fn Enlarger.after(self, boot: Boot, event: Event) -> Enlarger {
 }
 
 fn started(strips: StripCount = 100) -> Enlarger {
-  plan = Plan { base: 80, increment: Increment { numerator: 1, denominator: 12 }, strips }
+  plan = Plan { base: 80, increment: stops(1, 12), strips }
   Enlarger().after(7, :start(plan))
 }
 
-const recipe = Recipe {
-  strip: 0,
-  correction: :as_tested,
-  adjustments: [:burn(Increment { numerator: 1, denominator: 2 })],
-}
+const recipe = Recipe { strip: 0, correction: :as_tested, adjustments: [:burn(stops(1, 2))] }
 
 fn load() -> Map<Name, Enlarger> {
   var enlargers = Map<Name, Enlarger>()

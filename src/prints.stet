@@ -1,10 +1,11 @@
 // Works out a print's steps from the time of the strip that the printer chose.
-import ./strips { Increment, StripNumber, Tenths, max_tenths, scale, scales_to }
+import ./f_stops { Stops, Tenths, max_tenths, scale, scales_to }
+import ./strips { StripNumber }
 
 const max_adjustments = 12
 
-pub type Correction = as_tested | plus(Increment) | minus(Increment)
-pub type Adjustment = dodge(Increment) | burn(Increment)
+pub type Correction = as_tested | plus(Stops) | minus(Stops)
+pub type Adjustment = dodge(Stops) | burn(Stops)
 pub type Adjustments = List<Adjustment> where it.size <= max_adjustments
 
 // What the printer sets.

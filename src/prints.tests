@@ -1,4 +1,4 @@
-fn stops(numerator: Int, denominator: Int = 1) -> Increment { Increment { numerator, denominator } }
+import ./f_stops { stops }
 
 fn times(time: Tenths, correction: Correction, adjustments: Adjustments = []) -> List<Tenths>? {
   Recipe { strip: 0, correction, adjustments }.times(time)

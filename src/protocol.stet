@@ -1,7 +1,8 @@
 // The text of the datagrams. Each holds one line of words, which README.md describes.
 import ./enlarger { Event, Order, Refusal, Report, Strip }
+import ./f_stops { Stops, Tenths }
 import ./prints { Adjustment, Adjustments, Correction, Recipe }
-import ./strips { Increment, Plan, StripCount, StripNumber, Tenths }
+import ./strips { Plan, StripCount, StripNumber }
 
 const max_name_size = 32
 
@@ -22,7 +23,7 @@ pub type Answer = order(Order) | refused(Refusal) | later
 pub data Reply { name: Name, sequence: Size, answer: Answer, tag: Tag? }
 
 type Seconds = Decimal(1)
-type Stops = Decimal(3)
+type DecimalStops = Decimal(3)
 
 // Returns none if the datagram isn't a timer's report.
 pub fn parse(datagram: [u8]) -> Message? {
@@ -59,7 +60,7 @@ fn parse_plan(words: [Str]) -> Plan? {
   [base, increment, count] = words else return none
   Plan {
     base: try Tenths.of((try Seconds.read(base)).units),
-    increment: try parse_increment(increment),
+    increment: try parse_stops(increment),
     strips: try StripCount.of(try count.parse_digits(10)),
   }
 }
@@ -67,8 +68,8 @@ fn parse_plan(words: [Str]) -> Plan? {
 fn parse_recipe(words: [Str]) -> Recipe? {
   [strip, ..] = words else return none
   correction: Correction = match words[1..] {
-    ["plus", stops, ..] => :plus(try parse_increment(stops))
-    ["minus", stops, ..] => :minus(try parse_increment(stops))
+    ["plus", stops, ..] => :plus(try parse_stops(stops))
+    ["minus", stops, ..] => :minus(try parse_stops(stops))
     else => :as_tested
   }
 
@@ -85,17 +86,17 @@ fn parse_recipe(words: [Str]) -> Recipe? {
 
 fn parse_adjustment(words: [Str]) -> Adjustment? {
   match words {
-    ["dodge", stops] => :dodge(try parse_increment(stops))
-    ["burn", stops] => :burn(try parse_increment(stops))
+    ["dodge", stops] => :dodge(try parse_stops(stops))
+    ["burn", stops] => :burn(try parse_stops(stops))
     else => none
   }
 }
 
 // Reads a fraction such as 1/3, or a decimal such as 0.25.
-fn parse_increment(word: Str) -> Increment? {
+fn parse_stops(word: Str) -> Stops? {
   (above, below) = word.cut('/')
-  denominator = below else return Increment.of_fraction((try Stops.read(word)).units, 1000)
-  Increment.of_fraction(try above.parse_digits(10), try denominator.parse_digits(10))
+  denominator = below else return Stops.of_fraction((try DecimalStops.read(word)).units, 1000)
+  Stops.of_fraction(try above.parse_digits(10), try denominator.parse_digits(10))
 }
 
 pub fn format(reply: Reply) -> Text {

@@ -1,7 +1,9 @@
+import ./f_stops { stops }
+
 fn event_of(text: Str) -> Event? { parse("left 7 3 {text}")?.report.event }
 
 fn plan(base: Tenths, numerator: Int, denominator: Int, count: StripCount) -> Plan {
-  Plan { base, increment: Increment { numerator, denominator }, strips: count }
+  Plan { base, increment: stops(numerator, denominator), strips: count }
 }
 
 test "a report names its enlarger, its boot and the order that it answers" {
@@ -48,8 +50,6 @@ test "an increment has to make strips longer" {
 test "a start has 1 to 100 strips, and nothing more" {
   expect event_of("start 8 1/3 {each("0", "101", "", "5 5")}") == :start(none)
 }
-
-fn stops(numerator: Int, denominator: Int) -> Increment { Increment { numerator, denominator } }
 
 test "a print names a strip, and then any correction, and then dodges and burns in any order" {
   straight = Recipe { strip: 99, correction: :as_tested, adjustments: [] }
