@@ -4,10 +4,22 @@ const plan = Plan { base: 80, increment: stops(1, 2), strips: 2 }
 const first = Strip { number: 0, of: 2, time: 80 }
 const second = Strip { number: 1, of: 2, time: 113 }
 
-// Applies a report that has to change the enlarger, and returns the new order.
+// Returns what the enlarger becomes, by a report that has to change it. Unless `sequence` is given,
+// the report answers the standing order. journal.tests uses this too.
+pub fn after_report(
+  before: Enlarger,
+  boot: Boot,
+  event: Event,
+  sequence: Size? = none,
+) -> Enlarger {
+  report = Report { boot, sequence: sequence else before.sequence, event }
+  :become(next) = before.decide(report) else panic("nothing changed")
+  next
+}
+
+// Changes the enlarger by such a report, and returns the new order.
 fn Enlarger.apply(edit self, boot: Boot, sequence: Size, event: Event) -> Order {
-  :become(next) = @decide(Report { boot, sequence, event }) else panic("nothing changed")
-  self = copy next
+  self = after_report(self, boot, event, sequence)
   @order()
 }
 

@@ -1,20 +1,15 @@
 import io
 import system { FakeDisk, FakeLog }
-import ./enlarger { Boot, Event, Report }
+import ./enlarger { after_report }
 import ./f_stops { stops }
 import ./prints { Recipe }
 import ./strips { Plan, StripCount }
 
 with Fs, Disk, FileInfo, FileControl = FakeDisk.new(), Log = FakeLog.new()
 
-fn Enlarger.after(self, boot: Boot, event: Event) -> Enlarger {
-  :become(next) = @decide(Report { boot, sequence: @sequence, event }) else panic("nothing changed")
-  next
-}
-
 fn started(strips: StripCount = 100) -> Enlarger {
   plan = Plan { base: 80, increment: stops(1, 12), strips }
-  Enlarger().after(7, :start(plan))
+  after_report(Enlarger(), 7, :start(plan))
 }
 
 const recipe = Recipe { strip: 0, correction: :as_tested, adjustments: [:burn(stops(1, 2))] }
@@ -52,19 +47,19 @@ test "compacting keeps every enlarger, and drops the old records" {
 
 // Even one with no sheet has to be kept, or its sequence numbers would start again.
 test "compacting keeps an enlarger in any phase" {
+  interrupted = after_report(started(), 8, :poll)
+  finished = after_report(started(strips: 1), 7, :lamp_off)
+  printing = after_report(finished, 7, :print(recipe))
+  waiting_for_burn = after_report(printing, 7, :lamp_off)
   kept = each(
-    started().after(7, :cancel),
-    started().after(7, :lamp_off),
-    started().after(8, :poll),
-    started().after(8, :poll).after(9, :poll),
-    started(strips: 1).after(7, :lamp_off),
-    started(strips: 1).after(7, :lamp_off).after(7, :print(recipe)).after(7, :lamp_off),
-    started(strips: 1).after(7, :lamp_off).after(7, :print(recipe)).after(7, :cancel),
-    started(strips: 1)
-      .after(7, :lamp_off)
-      .after(7, :print(recipe))
-      .after(7, :lamp_off)
-      .after(7, :drop),
+    after_report(started(), 7, :cancel),
+    after_report(started(), 7, :lamp_off),
+    interrupted,
+    after_report(interrupted, 9, :poll),
+    finished,
+    waiting_for_burn,
+    after_report(printing, 7, :cancel),
+    after_report(waiting_for_burn, 7, :drop),
   )
 
   var enlargers = Map<Name, Enlarger>()
@@ -126,7 +121,7 @@ test "the journal is in doubt until a record that failed has been removed" {
 
     // The record is written, but it can't be synced, and then it can't be cut off either.
     Disk.failing_changes = [1] + List.filled(100, 0)
-    expect not Journal.save("left", started().after(7, :lamp_off))
+    expect not Journal.save("left", after_report(started(), 7, :lamp_off))
     expect not Journal.is_sound()
     if is_repaired {
       Disk.failing_changes = []
@@ -155,8 +150,8 @@ type Steps = List<Step> where it.size <= 40
 fn Enlarger.advanced(self) -> Enlarger {
   match @phase {
     :idle => started()
-    :waiting => @after(7, :press)
-    else => @after(7, :lamp_off)
+    :waiting => after_report(self, 7, :press)
+    else => after_report(self, 7, :lamp_off)
   }
 }
 
