@@ -10,11 +10,63 @@ fn with_server(scene: fn()) {
   scenarios.run(main, settings: ["--listen", "127.0.0.1:8090", "--data", "data"], scene)
 }
 
-// Sends a datagram from the enlarger that it names, and returns the reply, or "" if none comes.
+// Sends a datagram from the socket of that name. Returns the whole reply, or "" if none comes.
+fn send_from(socket: Str, line: Str) -> Text {
+  udp_connect_to(socket, 8090)
+  write_bytes(socket, line, 1s).bytes().utf8_lossy()
+}
+
+// Sends a datagram from the enlarger that it names, and returns the reply without its newline.
 fn send(line: Str) -> Text {
   (name, _) = line.cut(' ')
-  udp_connect_to(name, 8090)
-  write_bytes(name, line, 1s).bytes().utf8_lossy().trim_suffix("\n")
+  send_from(name, line).trim_suffix("\n")
+}
+
+fn restart() {
+  power_loss()
+  start([])
+}
+
+// Restarts the server on a log that an earlier version wrote.
+fn restart_on_log(files: [(Str, [u8])]) {
+  send_sigterm()
+  for (name, contents) in files { write_file("data/{name}", contents) }
+
+  start([])
+}
+
+// These three sheets run in turn. Each is given as its reports, and the orders that they get.
+const test_of_two_strips: List<(Text, Text)> = [
+  ("left 7 0 start 8 1 2", "left 1 expose 0 2 8.0 7"),
+  ("left 7 1 off", "left 2 wait 1 2 16.0"),
+  ("left 7 2 press", "left 3 expose 1 2 16.0 7"),
+  ("left 7 3 off", "left 4 finished"),
+]
+
+const print_with_a_dodge: List<(Text, Text)> = [
+  ("left 7 4 print 1 dodge 2", "left 5 expose 0 2 4.0 7 plain"),
+  ("left 7 5 off", "left 6 wait 1 2 12.0 dodge"),
+  ("left 7 6 press", "left 7 expose 1 2 12.0 7 dodge"),
+  ("left 7 7 off", "left 8 finished"),
+]
+
+const print_with_dropped_burns: List<(Text, Text)> = [
+  ("left 7 8 print 0 burn 1 burn 2", "left 9 expose 0 3 8.0 7 plain"),
+  ("left 7 9 off", "left 10 wait 1 3 8.0 burn"),
+  ("left 7 10 drop", "left 11 wait 1 2 24.0 burn"),
+  ("left 7 11 drop", "left 12 finished"),
+]
+
+const session = test_of_two_strips + print_with_a_dodge + print_with_dropped_burns
+
+// Plays the session from its start, and leaves that order standing.
+fn play_until(standing: Str) {
+  for (report, order) in session {
+    expect send(report) == order
+    if order == standing { return }
+  }
+
+  panic("the session has no order {standing}")
 }
 
 test "a new timer is told to stay idle" {
@@ -85,8 +137,7 @@ test "a printer can give up a sheet between strips, and start another" {
     expect send("left 7 1 off") == "left 2 wait 1 3 10.1"
     expect send("left 7 2 start 5 1 2") == "left 2 refused wrong-key"
     expect send("left 7 2 cancel") == "left 3 idle"
-    power_loss()
-    start([])
+    restart()
     expect send("left 7 2 press") == "left 3 idle"
     expect send("left 7 3 start 5 1 2") == "left 4 expose 0 2 5.0 7"
     expect send("left 7 2 cancel") == "left 4 expose 0 2 5.0 7"
@@ -138,32 +189,14 @@ test "a sheet waits a year for its next strip, and for a timer at a new address"
     _ = send("left 7 0 start 8 1 2")
     _ = send("left 7 1 off")
     wait(day * 365)
-    udp_connect_to("new address", 8090)
-    expect write_bytes("new address", "left 8 2 press", 1s).bytes() == "left 3 expose 1 2 16.0 8\n"
+    expect send_from("new address", "left 8 2 press") == "left 3 expose 1 2 16.0 8\n"
   })
 }
-
-// A test of two strips, a print of two steps, and a print whose two burns are dropped, as each
-// report and the order that it gets.
-const sheet = [
-  ("left 7 0 start 8 1 2", "left 1 expose 0 2 8.0 7"),
-  ("left 7 1 off", "left 2 wait 1 2 16.0"),
-  ("left 7 2 press", "left 3 expose 1 2 16.0 7"),
-  ("left 7 3 off", "left 4 finished"),
-  ("left 7 4 print 1 dodge 2", "left 5 expose 0 2 4.0 7 plain"),
-  ("left 7 5 off", "left 6 wait 1 2 12.0 dodge"),
-  ("left 7 6 press", "left 7 expose 1 2 12.0 7 dodge"),
-  ("left 7 7 off", "left 8 finished"),
-  ("left 7 8 print 0 burn 1 burn 2", "left 9 expose 0 3 8.0 7 plain"),
-  ("left 7 9 off", "left 10 wait 1 3 8.0 burn"),
-  ("left 7 10 drop", "left 11 wait 1 2 24.0 burn"),
-  ("left 7 11 drop", "left 12 finished"),
-]
 
 test "a restart at any step gives the same order under the same number" {
   with_server(() => {
     stop = each("kill", "power", "sigterm")
-    for (report, order) in sheet {
+    for (report, order) in session {
       expect send(report) == order
       match stop {
         "kill" => kill()
@@ -180,14 +213,11 @@ test "a restart at any step gives the same order under the same number" {
 
 test "a timer and the controller that lose power together resume at the strip that was lit" {
   with_server(() => {
-    for (report, _) in sheet[..3] { _ = send(report) }
-
-    power_loss()
-    start([])
+    play_until("left 3 expose 1 2 16.0 7")
+    restart()
     expect send("left 8 0 poll") == "left 3 expose 1 2 16.0 7"
     expect send("left 8 3 poll") == "left 4 interrupted 1 2 16.0"
-    power_loss()
-    start([])
+    restart()
     expect send("left 8 4 redo") == "left 5 expose 1 2 16.0 8"
   })
 }
@@ -195,15 +225,14 @@ test "a timer and the controller that lose power together resume at the strip th
 test "a step that can't be saved is put off until the disk works" {
   with_server(() => {
     fault = each(DiskFault.full, :error)
-    for sequence, (report, order) in sheet {
+    for sequence, (report, order) in session {
       set_disk_fault(fault)
       expect send(report) == "left {sequence} later"
       set_disk_fault(:ok)
       expect send(report) == order
     }
 
-    power_loss()
-    start([])
+    restart()
     expect send("left 7 0 poll") == "left 12 finished"
   })
 }
@@ -227,21 +256,19 @@ test "whatever fails, an order that a timer has heard is never taken back" {
   with_server(() => {
     var heard = 0
     simulate(() => {
-      for (report, order) in sheet {
+      for (report, order) in session {
         if send(report) != order { break }
         heard += 1
       }
     })
 
-    // The timer repeats the report that went unanswered, and the sheet carries on from there.
-    for (report, order) in sheet[heard..] { expect becomes_true(1m, () => send(report) == order) }
+    // The timer repeats the report that went unanswered, and the session carries on from there.
+    for (report, order) in session[heard..] { expect becomes_true(1m, () => send(report) == order) }
 
     // This asks from a new socket, since the network may have left a copy of a reply in the old
     // one.
-    power_loss()
-    start([])
-    udp_connect_to("new socket", 8090)
-    expect write_bytes("new socket", "left 7 0 poll", 1s).bytes() == "left 12 finished\n"
+    restart()
+    expect send_from("new socket", "left 7 0 poll") == "left 12 finished\n"
   })
 }
 
@@ -256,8 +283,7 @@ test "a bad option, damaged data and a port that's taken each have their exit co
     expect run_command("--listen nowhere --data other").exit_code == 2
     expect run_command("--listen 127.0.0.1:8090 --data other").exit_code == 1
 
-    for (report, _) in sheet { _ = send(report) }
-
+    play_until("left 12 finished")
     send_sigterm()
     for path in ["data/enlargers.0", "data/enlargers.1"] {
       if read_file_bytes(path) is some(saved) { write_file(path, saved.map(byte => ~byte)) }
@@ -276,11 +302,6 @@ test "a broken socket ends the server with code 1" {
     wait(1s)
     expect since.exit_codes().last() == 1 and since.was_logged("the UDP socket failed")
   })
-}
-
-fn restart() {
-  power_loss()
-  start([])
 }
 
 test "a printer makes prints from a test, through restarts, slips and refusals" {
@@ -447,13 +468,9 @@ test "Drop's number is judged first, and it can't touch a burn that's lit or can
 
 test "copies of a Drop that arrive at the same time take out one step between them" {
   with_server(() => {
-    for (report, _) in sheet[..10] { _ = send(report) }
-
-    orders = simulate(only: [], () => tasks.map_index(3, i => {
-      udp_connect_to("socket {i}", 8090)
-      write_bytes("socket {i}", "left 7 10 drop", 1s).bytes().utf8_lossy()
-    }))
-
+    play_until("left 10 wait 1 3 8.0 burn")
+    orders =
+      simulate(only: [], () => tasks.map_index(3, i => send_from("socket {i}", "left 7 10 drop")))
     for order in orders { expect order == "left 11 wait 1 2 24.0 burn\n" }
   })
 }
@@ -464,10 +481,7 @@ const log_before_drop = embed "golden/before_drop/"
 
 test "a burn can be dropped from a print that the version before Drop began" {
   with_server(() => {
-    send_sigterm()
-    for (name, contents) in log_before_drop { write_file("data/{name}", contents) }
-
-    start([])
+    restart_on_log(log_before_drop)
     expect send("left 7 0 poll") == "left 4 wait 1 3 8.0 burn"
     expect send("left 7 4 poll") == "left 5 wait 1 3 8.0 burn"
     expect send("left 7 5 drop") == "left 6 wait 1 2 6.0 dodge"
@@ -544,8 +558,7 @@ test "a printer withdraws keys by switching off, through late reports and restar
 
 test "a withdrawn key still acts if it arrives before the new boot has polled that order" {
   with_server(() => {
-    for (report, _) in sheet[..10] { _ = send(report) }
-
+    play_until("left 10 wait 1 3 8.0 burn")
     expect send("left 8 0 poll") == "left 10 wait 1 3 8.0 burn"
     expect send("left 8 10 redo") == "left 10 refused wrong-key"
     expect send("left 7 10 drop") == "left 11 wait 1 2 24.0 burn"
@@ -554,8 +567,7 @@ test "a withdrawn key still acts if it arrives before the new boot has polled th
 
 test "a new number is saved like any order, and a restart keeps the boot that made it" {
   with_server(() => {
-    for (report, _) in sheet[..2] { _ = send(report) }
-
+    play_until("left 2 wait 1 2 16.0")
     set_disk_fault(each(DiskFault.full, :error))
     expect send("left 8 2 poll") == "left 2 later"
     set_disk_fault(:ok)
@@ -568,13 +580,11 @@ test "a new number is saved like any order, and a restart keeps the boot that ma
 
 test "polls that arrive at the same time renumber an order once between them" {
   with_server(() => {
-    for (report, _) in sheet[..2] { _ = send(report) }
-
-    orders = simulate(only: [], () => tasks.map_index(3, i => {
-      udp_connect_to("socket {i}", 8090)
-      write_bytes("socket {i}", "left {8 + i} 2 poll", 1s).bytes().utf8_lossy()
-    }))
-
+    play_until("left 2 wait 1 2 16.0")
+    orders = simulate(
+      only: [],
+      () => tasks.map_index(3, i => send_from("socket {i}", "left {8 + i} 2 poll")),
+    )
     for order in orders { expect order == "left 3 wait 1 2 16.0\n" }
   })
 }
@@ -586,10 +596,7 @@ const log_left_interrupted = embed "golden/before_renumbering/interrupted/"
 
 test "a wait from before renumbering was made by no boot, so the first poll renumbers it" {
   with_server(() => {
-    send_sigterm()
-    for (name, contents) in log_left_waiting { write_file("data/{name}", contents) }
-
-    start([])
+    restart_on_log(log_left_waiting)
     boot = each(7, 0)
     expect send("left {boot} 4 poll") == "left 5 wait 1 3 8.0 burn"
     expect send("left {boot} 5 poll") == "left 5 wait 1 3 8.0 burn"
@@ -598,10 +605,7 @@ test "a wait from before renumbering was made by no boot, so the first poll renu
 
 test "a late off completes a strip that was interrupted before there was renumbering" {
   with_server(() => {
-    send_sigterm()
-    for (name, contents) in log_left_interrupted { write_file("data/{name}", contents) }
-
-    start([])
+    restart_on_log(log_left_interrupted)
     expect send("left 8 2 poll") == "left 3 interrupted 0 3 8.0"
     if each(false, true) { restart() }
     expect send("left 7 1 off") == "left 4 wait 1 3 16.0"
@@ -610,8 +614,7 @@ test "a late off completes a strip that was interrupted before there was renumbe
 
 test "a poll that gets later doesn't count as heard, so a withdrawn key can still act" {
   with_server(() => {
-    _ = send("left 7 0 start 8 1 2")
-    expect send("left 7 1 off") == "left 2 wait 1 2 16.0"
+    play_until("left 2 wait 1 2 16.0")
     set_disk_fault(each(DiskFault.full, :error))
     expect send("left 8 2 poll") == "left 2 later"
     set_disk_fault(:ok)
