@@ -69,6 +69,8 @@ fn play_until(standing: Str) {
   panic("the session has no order {standing}")
 }
 
+// ## Datagrams
+
 test "a new timer is told to stay idle" {
   with_server(() => { expect send("left 7 0 poll\n") == "left 0 idle" })
 }
@@ -88,13 +90,27 @@ test "a report may fill 512 bytes, and no more" {
   })
 }
 
-test "the server stops at once when it's told to" {
+test "every kind of reply ends with its own report's tag" {
   with_server(() => {
-    since = checkpoint()
-    send_sigterm()
-    expect since.exit_codes() == [0] and checkpoint().at - since.at < 1000
+    expect send("left 7 0 poll #0") == "left 0 idle #0"
+    expect send("left 7 0 redo #41") == "left 0 refused wrong-key #41"
+    set_disk_fault(:full)
+    expect send("left 7 0 start 8 1 2 #42") == "left 0 later #42"
+    set_disk_fault(:ok)
+    expect send("left 7 0 start 8 1 2 #42") == "left 1 expose 0 2 8.0 7 #42"
+    expect send("left 7 0 redo #41") == "left 1 expose 0 2 8.0 7 #41"
+    expect send("left 7 1 poll") == "left 1 expose 0 2 8.0 7"
   })
 }
+
+test "names that differ in case are different enlargers" {
+  with_server(() => {
+    _ = send("left 7 0 start 8 1 2")
+    expect send("Left 7 0 poll") == "Left 0 idle"
+  })
+}
+
+// ## Test sheets
 
 test "a printer runs a test strip" {
   with_server(() => {
@@ -154,36 +170,6 @@ test "a refusal says why, and changes nothing" {
   })
 }
 
-test "every kind of reply ends with its own report's tag" {
-  with_server(() => {
-    expect send("left 7 0 poll #0") == "left 0 idle #0"
-    expect send("left 7 0 redo #41") == "left 0 refused wrong-key #41"
-    set_disk_fault(:full)
-    expect send("left 7 0 start 8 1 2 #42") == "left 0 later #42"
-    set_disk_fault(:ok)
-    expect send("left 7 0 start 8 1 2 #42") == "left 1 expose 0 2 8.0 7 #42"
-    expect send("left 7 0 redo #41") == "left 1 expose 0 2 8.0 7 #41"
-    expect send("left 7 1 poll") == "left 1 expose 0 2 8.0 7"
-  })
-}
-
-test "enlargers that start at the same time each get their own sheet" {
-  with_server(() => {
-    orders = simulate(only: [], () => tasks.map_index(3, i => send("e{i} 7 0 start {i + 1} 1 2")))
-    for i, order in orders { expect order == "e{i} 1 expose 0 2 {i + 1}.0 7" }
-
-    expect send("e1 7 1 off") == "e1 2 wait 1 2 4.0"
-    expect send("e2 7 1 poll") == "e2 1 expose 0 2 3.0 7"
-  })
-}
-
-test "names that differ in case are different enlargers" {
-  with_server(() => {
-    _ = send("left 7 0 start 8 1 2")
-    expect send("Left 7 0 poll") == "Left 0 idle"
-  })
-}
-
 test "a sheet waits a year for its next strip, and for a timer at a new address" {
   with_server(() => {
     _ = send("left 7 0 start 8 1 2")
@@ -193,116 +179,7 @@ test "a sheet waits a year for its next strip, and for a timer at a new address"
   })
 }
 
-test "a restart at any step gives the same order under the same number" {
-  with_server(() => {
-    stop = each("kill", "power", "sigterm")
-    for (report, order) in session {
-      expect send(report) == order
-      match stop {
-        "kill" => kill()
-        "power" => power_loss()
-        else => send_sigterm()
-      }
-
-      start([])
-      expect send("left 7 0 poll") == order
-      expect send(report) == order
-    }
-  })
-}
-
-test "a timer and the controller that lose power together resume at the strip that was lit" {
-  with_server(() => {
-    play_until("left 3 expose 1 2 16.0 7")
-    restart()
-    expect send("left 8 0 poll") == "left 3 expose 1 2 16.0 7"
-    expect send("left 8 3 poll") == "left 4 interrupted 1 2 16.0"
-    restart()
-    expect send("left 8 4 redo") == "left 5 expose 1 2 16.0 8"
-  })
-}
-
-test "a step that can't be saved is put off until the disk works" {
-  with_server(() => {
-    fault = each(DiskFault.full, :error)
-    for sequence, (report, order) in session {
-      set_disk_fault(fault)
-      expect send(report) == "left {sequence} later"
-      set_disk_fault(:ok)
-      expect send(report) == order
-    }
-
-    restart()
-    expect send("left 7 0 poll") == "left 12 finished"
-  })
-}
-
-test "no order is given while a record that failed could still be replayed" {
-  with_server(() => {
-    _ = send("left 7 0 start 8 1 2")
-    set_disk_fault(:error)
-    expect send("left 7 1 off") == "left 1 later"
-    expect send("left 8 0 poll") == "left 0 later"
-    expect send("right 7 0 poll") == "right 0 later"
-    set_disk_fault(:ok)
-    expect send("left 8 0 poll") == "left 1 expose 0 2 8.0 7"
-    if each(true, false) { kill() } else { power_loss() }
-    start([])
-    expect send("left 8 0 poll") == "left 1 expose 0 2 8.0 7"
-  })
-}
-
-test "whatever fails, an order that a timer has heard is never taken back" {
-  with_server(() => {
-    var heard = 0
-    simulate(() => {
-      for (report, order) in session {
-        if send(report) != order { break }
-        heard += 1
-      }
-    })
-
-    // The timer repeats the report that went unanswered, and the session carries on from there.
-    for (report, order) in session[heard..] { expect becomes_true(1m, () => send(report) == order) }
-
-    // This asks from a new socket, since the network may have left a copy of a reply in the old
-    // one.
-    restart()
-    expect send_from("new socket", "left 7 0 poll") == "left 12 finished\n"
-  })
-}
-
-test "a second server can't use the same data" {
-  with_server(() => {
-    expect run_command("--listen 127.0.0.1:8091 --data data").exit_code == 3
-  })
-}
-
-test "a bad option, damaged data and a port that's taken each have their exit code" {
-  with_server(() => {
-    expect run_command("--listen nowhere --data other").exit_code == 2
-    expect run_command("--listen 127.0.0.1:8090 --data other").exit_code == 1
-
-    play_until("left 12 finished")
-    send_sigterm()
-    for path in ["data/enlargers.0", "data/enlargers.1"] {
-      if read_file_bytes(path) is some(saved) { write_file(path, saved.map(byte => ~byte)) }
-    }
-
-    expect run_command("--listen 127.0.0.1:8090 --data data").exit_code == 4
-  })
-}
-
-test "a broken socket ends the server with code 1" {
-  with_server(() => {
-    since = checkpoint()
-    Udp.receive.answer_next(:closed)
-    kill()
-    start([])
-    wait(1s)
-    expect since.exit_codes().last() == 1 and since.was_logged("the UDP socket failed")
-  })
-}
+// ## Prints and Drop
 
 test "a printer makes prints from a test, through restarts, slips and refusals" {
   with_server(() => {
@@ -380,19 +257,6 @@ test "Print's number is judged first, and during a sheet it's treated as Start i
   })
 }
 
-test "enlargers that print at the same time each print from their own test" {
-  with_server(() => {
-    for i in 0..2 {
-      _ = send("e{i} 7 0 start {i + 1} 1 1")
-      _ = send("e{i} 7 1 off")
-    }
-
-    expect simulate(only: [], () => tasks.map_index(2, i => send("e{i} 7 2 print 0")))
-      == ["e0 3 expose 0 1 1.0 7 plain", "e1 3 expose 0 1 2.0 7 plain"]
-    expect send("e2 7 0 print 0") == "e2 0 refused no-such-strip"
-  })
-}
-
 test "a printer drops burns from prints, through copies, restarts and a reboot" {
   with_server(() => {
     // There's no sheet, and then a test sheet.
@@ -466,29 +330,7 @@ test "Drop's number is judged first, and it can't touch a burn that's lit or can
   })
 }
 
-test "copies of a Drop that arrive at the same time take out one step between them" {
-  with_server(() => {
-    play_until("left 10 wait 1 3 8.0 burn")
-    orders =
-      simulate(only: [], () => tasks.map_index(3, i => send_from("socket {i}", "left 7 10 drop")))
-    for order in orders { expect order == "left 11 wait 1 2 24.0 burn\n" }
-  })
-}
-
-// The version before Drop wrote this log, and stopped after the plain step of
-// `print 0 burn 1 dodge 2`, from a strip of 8 seconds.
-const log_before_drop = embed "golden/before_drop/"
-
-test "a burn can be dropped from a print that the version before Drop began" {
-  with_server(() => {
-    restart_on_log(log_before_drop)
-    expect send("left 7 0 poll") == "left 4 wait 1 3 8.0 burn"
-    expect send("left 7 4 poll") == "left 5 wait 1 3 8.0 burn"
-    expect send("left 7 5 drop") == "left 6 wait 1 2 6.0 dodge"
-    restart()
-    expect send("left 7 6 press") == "left 7 expose 1 2 6.0 7 dodge"
-  })
-}
+// ## Withdrawn keys and late reports
 
 test "a key that was withdrawn by switching off does nothing once the new boot has polled" {
   with_server(() => {
@@ -502,6 +344,15 @@ test "a key that was withdrawn by switching off does nothing once the new boot h
     _ = send("left 8 0 poll #4")
     _ = send("left 8 4 poll #4")
     expect send("left 7 4 {key} #3") == "left 5 wait 1 3 8.0 burn #3"
+  })
+}
+
+test "a withdrawn key still acts if it arrives before the new boot has polled that order" {
+  with_server(() => {
+    play_until("left 10 wait 1 3 8.0 burn")
+    expect send("left 8 0 poll") == "left 10 wait 1 3 8.0 burn"
+    expect send("left 8 10 redo") == "left 10 refused wrong-key"
+    expect send("left 7 10 drop") == "left 11 wait 1 2 24.0 burn"
   })
 }
 
@@ -556,72 +407,6 @@ test "a printer withdraws keys by switching off, through late reports and restar
   })
 }
 
-test "a withdrawn key still acts if it arrives before the new boot has polled that order" {
-  with_server(() => {
-    play_until("left 10 wait 1 3 8.0 burn")
-    expect send("left 8 0 poll") == "left 10 wait 1 3 8.0 burn"
-    expect send("left 8 10 redo") == "left 10 refused wrong-key"
-    expect send("left 7 10 drop") == "left 11 wait 1 2 24.0 burn"
-  })
-}
-
-test "a new number is saved like any order, and a restart keeps the boot that made it" {
-  with_server(() => {
-    play_until("left 2 wait 1 2 16.0")
-    set_disk_fault(each(DiskFault.full, :error))
-    expect send("left 8 2 poll") == "left 2 later"
-    set_disk_fault(:ok)
-    expect send("left 8 2 poll") == "left 3 wait 1 2 16.0"
-    restart()
-    expect send("left 7 2 cancel") == "left 3 wait 1 2 16.0"
-    expect send("left 8 3 poll") == "left 3 wait 1 2 16.0"
-  })
-}
-
-test "polls that arrive at the same time renumber an order once between them" {
-  with_server(() => {
-    play_until("left 2 wait 1 2 16.0")
-    orders = simulate(
-      only: [],
-      () => tasks.map_index(3, i => send_from("socket {i}", "left {8 + i} 2 poll")),
-    )
-    for order in orders { expect order == "left 3 wait 1 2 16.0\n" }
-  })
-}
-
-// The version before renumbering wrote these logs. Boot 7 left one after the plain step of
-// `print 0 burn 1 burn 2`. In the other, boot 8 interrupted 7's first exposure of `start 8 1 3`.
-const log_left_waiting = embed "golden/before_renumbering/waiting/"
-const log_left_interrupted = embed "golden/before_renumbering/interrupted/"
-
-test "a wait from before renumbering was made by no boot, so the first poll renumbers it" {
-  with_server(() => {
-    restart_on_log(log_left_waiting)
-    boot = each(7, 0)
-    expect send("left {boot} 4 poll") == "left 5 wait 1 3 8.0 burn"
-    expect send("left {boot} 5 poll") == "left 5 wait 1 3 8.0 burn"
-  })
-}
-
-test "a late off completes a strip that was interrupted before there was renumbering" {
-  with_server(() => {
-    restart_on_log(log_left_interrupted)
-    expect send("left 8 2 poll") == "left 3 interrupted 0 3 8.0"
-    if each(false, true) { restart() }
-    expect send("left 7 1 off") == "left 4 wait 1 3 16.0"
-  })
-}
-
-test "a poll that gets later doesn't count as heard, so a withdrawn key can still act" {
-  with_server(() => {
-    play_until("left 2 wait 1 2 16.0")
-    set_disk_fault(each(DiskFault.full, :error))
-    expect send("left 8 2 poll") == "left 2 later"
-    set_disk_fault(:ok)
-    expect send("left 7 2 cancel") == "left 3 idle"
-  })
-}
-
 test "a timer reboots again and again, through late reports, Redo, Drop and Cancel" {
   with_server(() => {
     // After several renumberings, a late `off` completes the last strip, which can be printed from.
@@ -673,5 +458,238 @@ test "a timer reboots again and again, through late reports, Redo, Drop and Canc
     expect send("end 19 26 poll") == "end 27 interrupted 2 3 1.4 dodge"
     expect send("end 16 23 off") == "end 27 interrupted 2 3 1.4 dodge"
     expect send("end 17 25 off") == "end 28 finished"
+  })
+}
+
+// ## Reports that arrive together
+
+test "enlargers that start at the same time each get their own sheet" {
+  with_server(() => {
+    orders = simulate(only: [], () => tasks.map_index(3, i => send("e{i} 7 0 start {i + 1} 1 2")))
+    for i, order in orders { expect order == "e{i} 1 expose 0 2 {i + 1}.0 7" }
+
+    expect send("e1 7 1 off") == "e1 2 wait 1 2 4.0"
+    expect send("e2 7 1 poll") == "e2 1 expose 0 2 3.0 7"
+  })
+}
+
+test "enlargers that print at the same time each print from their own test" {
+  with_server(() => {
+    for i in 0..2 {
+      _ = send("e{i} 7 0 start {i + 1} 1 1")
+      _ = send("e{i} 7 1 off")
+    }
+
+    expect simulate(only: [], () => tasks.map_index(2, i => send("e{i} 7 2 print 0")))
+      == ["e0 3 expose 0 1 1.0 7 plain", "e1 3 expose 0 1 2.0 7 plain"]
+    expect send("e2 7 0 print 0") == "e2 0 refused no-such-strip"
+  })
+}
+
+test "copies of a Drop that arrive at the same time take out one step between them" {
+  with_server(() => {
+    play_until("left 10 wait 1 3 8.0 burn")
+    orders =
+      simulate(only: [], () => tasks.map_index(3, i => send_from("socket {i}", "left 7 10 drop")))
+    for order in orders { expect order == "left 11 wait 1 2 24.0 burn\n" }
+  })
+}
+
+test "polls that arrive at the same time renumber an order once between them" {
+  with_server(() => {
+    play_until("left 2 wait 1 2 16.0")
+    orders = simulate(
+      only: [],
+      () => tasks.map_index(3, i => send_from("socket {i}", "left {8 + i} 2 poll")),
+    )
+    for order in orders { expect order == "left 3 wait 1 2 16.0\n" }
+  })
+}
+
+// ## Restarts
+
+test "a restart at any step gives the same order under the same number" {
+  with_server(() => {
+    stop = each("kill", "power", "sigterm")
+    for (report, order) in session {
+      expect send(report) == order
+      match stop {
+        "kill" => kill()
+        "power" => power_loss()
+        else => send_sigterm()
+      }
+
+      start([])
+      expect send("left 7 0 poll") == order
+      expect send(report) == order
+    }
+  })
+}
+
+test "a timer and the controller that lose power together resume at the strip that was lit" {
+  with_server(() => {
+    play_until("left 3 expose 1 2 16.0 7")
+    restart()
+    expect send("left 8 0 poll") == "left 3 expose 1 2 16.0 7"
+    expect send("left 8 3 poll") == "left 4 interrupted 1 2 16.0"
+    restart()
+    expect send("left 8 4 redo") == "left 5 expose 1 2 16.0 8"
+  })
+}
+
+test "whatever fails, an order that a timer has heard is never taken back" {
+  with_server(() => {
+    var heard = 0
+    simulate(() => {
+      for (report, order) in session {
+        if send(report) != order { break }
+        heard += 1
+      }
+    })
+
+    // The timer repeats the report that went unanswered, and the session carries on from there.
+    for (report, order) in session[heard..] { expect becomes_true(1m, () => send(report) == order) }
+
+    // This asks from a new socket, since the network may have left a copy of a reply in the old
+    // one.
+    restart()
+    expect send_from("new socket", "left 7 0 poll") == "left 12 finished\n"
+  })
+}
+
+// ## A failing disk
+
+test "a step that can't be saved is put off until the disk works" {
+  with_server(() => {
+    fault = each(DiskFault.full, :error)
+    for sequence, (report, order) in session {
+      set_disk_fault(fault)
+      expect send(report) == "left {sequence} later"
+      set_disk_fault(:ok)
+      expect send(report) == order
+    }
+
+    restart()
+    expect send("left 7 0 poll") == "left 12 finished"
+  })
+}
+
+test "no order is given while a record that failed could still be replayed" {
+  with_server(() => {
+    _ = send("left 7 0 start 8 1 2")
+    set_disk_fault(:error)
+    expect send("left 7 1 off") == "left 1 later"
+    expect send("left 8 0 poll") == "left 0 later"
+    expect send("right 7 0 poll") == "right 0 later"
+    set_disk_fault(:ok)
+    expect send("left 8 0 poll") == "left 1 expose 0 2 8.0 7"
+    if each(true, false) { kill() } else { power_loss() }
+    start([])
+    expect send("left 8 0 poll") == "left 1 expose 0 2 8.0 7"
+  })
+}
+
+test "a new number is saved like any order, and a restart keeps the boot that made it" {
+  with_server(() => {
+    play_until("left 2 wait 1 2 16.0")
+    set_disk_fault(each(DiskFault.full, :error))
+    expect send("left 8 2 poll") == "left 2 later"
+    set_disk_fault(:ok)
+    expect send("left 8 2 poll") == "left 3 wait 1 2 16.0"
+    restart()
+    expect send("left 7 2 cancel") == "left 3 wait 1 2 16.0"
+    expect send("left 8 3 poll") == "left 3 wait 1 2 16.0"
+  })
+}
+
+test "a poll that gets later doesn't count as heard, so a withdrawn key can still act" {
+  with_server(() => {
+    play_until("left 2 wait 1 2 16.0")
+    set_disk_fault(each(DiskFault.full, :error))
+    expect send("left 8 2 poll") == "left 2 later"
+    set_disk_fault(:ok)
+    expect send("left 7 2 cancel") == "left 3 idle"
+  })
+}
+
+// ## Data from earlier versions
+
+// The version before Drop wrote this log, and stopped after the plain step of
+// `print 0 burn 1 dodge 2`, from a strip of 8 seconds.
+const log_before_drop = embed "golden/before_drop/"
+
+test "a burn can be dropped from a print that the version before Drop began" {
+  with_server(() => {
+    restart_on_log(log_before_drop)
+    expect send("left 7 0 poll") == "left 4 wait 1 3 8.0 burn"
+    expect send("left 7 4 poll") == "left 5 wait 1 3 8.0 burn"
+    expect send("left 7 5 drop") == "left 6 wait 1 2 6.0 dodge"
+    restart()
+    expect send("left 7 6 press") == "left 7 expose 1 2 6.0 7 dodge"
+  })
+}
+
+// The version before renumbering wrote these logs. Boot 7 left one after the plain step of
+// `print 0 burn 1 burn 2`. In the other, boot 8 interrupted 7's first exposure of `start 8 1 3`.
+const log_left_waiting = embed "golden/before_renumbering/waiting/"
+const log_left_interrupted = embed "golden/before_renumbering/interrupted/"
+
+test "a wait from before renumbering was made by no boot, so the first poll renumbers it" {
+  with_server(() => {
+    restart_on_log(log_left_waiting)
+    boot = each(7, 0)
+    expect send("left {boot} 4 poll") == "left 5 wait 1 3 8.0 burn"
+    expect send("left {boot} 5 poll") == "left 5 wait 1 3 8.0 burn"
+  })
+}
+
+test "a late off completes a strip that was interrupted before there was renumbering" {
+  with_server(() => {
+    restart_on_log(log_left_interrupted)
+    expect send("left 8 2 poll") == "left 3 interrupted 0 3 8.0"
+    if each(false, true) { restart() }
+    expect send("left 7 1 off") == "left 4 wait 1 3 16.0"
+  })
+}
+
+// ## Starting and stopping
+
+test "the server stops at once when it's told to" {
+  with_server(() => {
+    since = checkpoint()
+    send_sigterm()
+    expect since.exit_codes() == [0] and checkpoint().at - since.at < 1000
+  })
+}
+
+test "a second server can't use the same data" {
+  with_server(() => {
+    expect run_command("--listen 127.0.0.1:8091 --data data").exit_code == 3
+  })
+}
+
+test "a bad option, damaged data and a port that's taken each have their exit code" {
+  with_server(() => {
+    expect run_command("--listen nowhere --data other").exit_code == 2
+    expect run_command("--listen 127.0.0.1:8090 --data other").exit_code == 1
+
+    play_until("left 12 finished")
+    send_sigterm()
+    for path in ["data/enlargers.0", "data/enlargers.1"] {
+      if read_file_bytes(path) is some(saved) { write_file(path, saved.map(byte => ~byte)) }
+    }
+
+    expect run_command("--listen 127.0.0.1:8090 --data data").exit_code == 4
+  })
+}
+
+test "a broken socket ends the server with code 1" {
+  with_server(() => {
+    since = checkpoint()
+    Udp.receive.answer_next(:closed)
+    kill()
+    start([])
+    wait(1s)
+    expect since.exit_codes().last() == 1 and since.was_logged("the UDP socket failed")
   })
 }
