@@ -1,7 +1,8 @@
 import random
-import ./fake_darkroom { Darkroom, Hazards, Sheet, sheets }
+import ./fake_darkroom { Darkroom, Hazards, sheets }
 import ./fake_journal { FakeJournal }
-import ./fake_timer { Lighting, Timer }
+import ./fake_timer { Timer }
+import ./paper { check_drops, check_paper, day_of_burns }
 
 // Answers one report, for the tests in late_replies.tests and notebook.tests.
 pub fn reply_to(edit controller: Controller, report: Str) -> Text {
@@ -17,63 +18,6 @@ const bad_day = Hazards {
   pause: 50,
   any_key: 30,
   echo: 50,
-}
-
-fn sheet_of(lighting: Lighting) -> Sheet {
-  sheets.first_where(sheet => sheet.times.size == lighting.strips)
-    else panic("nobody set that sheet")
-}
-
-fn Lighting.ends_sheet(self) -> Bool { @ran_full_time and @strip == @strips - 1 }
-
-// Returns the key that the printer pressed for this very exposure, when the display asked for it.
-fn Timer.key_for(self, lighting: Lighting) -> Text? {
-  press = try @keys.first_where(press => {
-    press.boot == lighting.boot
-      and press.sequence == lighting.sequence - 1
-      and match press.display {
-        "wait" => press.key == "press"
-        "interrupted" => press.key == "redo"
-        else => press.key == sheet_of(lighting).start_key
-      }
-  })
-
-  press.key
-}
-
-// Judges a printer's sheets only by the light that fell on them, and the keys that were pressed.
-fn check_paper(timer: Timer) {
-  for index, lighting in timer.paper {
-    sheet = sheet_of(lighting)
-    expect lighting.time == sheet.times[lighting.strip]
-    expect lighting.kind == sheet.kinds.get(lighting.strip)
-    key = timer.key_for(lighting) else panic("nobody pressed a key for order {lighting.sequence}")
-
-    previous = timer.paper.get(index - 1)
-    since = previous?.sequence else 0
-    expect lighting.sequence > since
-    pressed = timer.keys
-      .filter(press => since <= press.sequence < lighting.sequence)
-      .map(press => press.key)
-    is_new_sheet = lighting.strip == 0
-      and key != "press"
-      and pressed.has(sheet.start_key)
-      and ((previous?.ends_sheet() else true) or pressed.has("cancel"))
-    if is_new_sheet { continue }
-
-    // Otherwise it's the next strip of the same sheet, or the same strip again by Redo.
-    before = previous else panic("the first light isn't a first strip")
-    expect lighting.strips == before.strips
-    if lighting.strip == before.strip {
-      expect key == "redo"
-    } else {
-      expect lighting.strip == before.strip + 1 and before.ran_full_time
-    }
-  }
-
-  for sheet in sheets {
-    expect timer.paper.any(lighting => lighting.ends_sheet() and sheet_of(lighting) == sheet)
-  }
 }
 
 const strips_in_all = sheets.sum(sheet => sheet.times.size)
@@ -114,58 +58,6 @@ test "a printer who presses the key that the display asks for is never refused" 
 
   expect before Timers.reply(reply) { reply.answer is not :refused(_) }
   for printer in Timers.printers { check_paper(printer.timer) }
-}
-
-// Each of this print's steps has a different time, by which a test can tell them apart.
-const print_with_burns = Sheet {
-  start_key: "print 0 burn 1 burn 1/2 dodge 1/3 burn 1/3 burn 1/6",
-  times: ["0.8", "1.0", "0.4", "0.2", "0.3", "0.1"],
-  kinds: ["plain", "burn", "burn", "dodge", "burn", "burn"],
-}
-
-const day_of_burns = [Sheet { start_key: "start 1 1 1", times: ["1.0"] }, print_with_burns]
-
-// Counts the presses of a key that answered those orders. One that was given up doesn't count,
-// unless the timer has no tags, since it may then have taken effect.
-fn Timer.presses(self, key: Str, display: Str, from: Int, before: Int) -> Int {
-  @keys.count(press => {
-    press.key == key
-      and press.display == display
-      and from <= press.sequence < before
-      and not (@uses_tags and @given_up.has(press))
-  })
-}
-
-// Judges that print only by the light that fell on it, and the keys that were pressed. If the timer
-// has tags and never reboots, each Drop that isn't refused takes out exactly one burn.
-fn check_drops(timer: Timer) {
-  Sheet { start_key, times, kinds } = print_with_burns
-  var next = 0, since = 0
-  for lighting in timer.paper.filter(lighting => lighting.kind is not none) {
-    expect timer.keys.any(press => {
-      press.boot == lighting.boot
-        and press.sequence == lighting.sequence - 1
-        and ["press", "redo", start_key[..]].has(press.key)
-    })
-
-    step = times.find(lighting.time) else panic("nobody set {lighting.time}")
-    expect lighting.kind == kinds[step]
-    if step < next {
-      expect step == next - 1 and timer.presses("redo", "interrupted", since, lighting.sequence) > 0
-    }
-
-    check_left_out(timer, kinds[min(next, step)..step], since, lighting.sequence)
-    next = step + 1
-    since = lighting.sequence
-  }
-
-  check_left_out(timer, kinds[next..], since, Int.max_value())
-}
-
-fn check_left_out(timer: Timer, kinds: [Text], from: Int, before: Int) {
-  drops = timer.presses("drop", "wait", from, before)
-  expect kinds.all(kind => kind == "burn")
-  expect if timer.uses_tags and timer.boot == 1 { kinds.size == drops } else { kinds.size <= drops }
 }
 
 test "whatever fails, a print only loses a burn for each press of Drop" (seed: u64)
