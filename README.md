@@ -1,22 +1,49 @@
 # Darkroom timer server
-A UDP controller that runs f-stop test strips on a darkroom's enlarger timers, and then the print from the chosen strip. It copes with lost and repeated packets, timers that reboot, and its own restarts.
+This server runs the enlarger timers in a community darkroom, over UDP. It helps a printer, the person at the enlarger, to find the right exposure for a photograph and then to print it.
+
+A *test strip* is how they find that exposure. They expose a sheet of paper one strip at a time, each for longer than the last, and then develop it and choose the strip that looks best. The times go up in *stops*, and each stop doubles the time. The *print* is then made with the chosen strip's time. It may have *dodges*, which shade a part of the picture to lighten it, and *burns*, which give a part extra light to darken it.
+
+A strip that's skipped or exposed twice wastes the sheet. So the server, which this page also calls the *controller*, works out each time and keeps the printer's place. It copes with lost and repeated packets, timers that reboot, and its own restarts. Its times and its rules for going through a sheet are proved. Resuming after a restart, reading and writing datagrams, and the timers' own part are only tested. The last three sections give the details.
+
+## From a test to a print
+Build the server and start it:
 
     stet build
     tmp/main --listen 127.0.0.1:7300 --data data
 
-For real timers, listen on the machine's address on the darkroom's network. There's no sign-in, so keep that network private. The folder `data` holds each enlarger's progress and latest test. Data from earlier versions still opens, but they can't read what this one saves, so copy the folder first if you may go back.
+For real timers, listen on the machine's address on the darkroom's network. There's no sign-in, so keep that network private. The folder `data` holds each enlarger's progress and latest test. Data from earlier versions still opens, but they can't read what this one saves, so copy the folder first if you may go back. NOTES.md has the limits on settings, the exit codes, and what to do if the data is lost.
 
-You can play a timer from bash. This starts three strips from 8 seconds, a third of a stop apart:
+You can play a timer from bash, in a second terminal. This page's examples run in order, on a new `data` folder, and the comment on each line is the reply that it gets.
 
     exec 3<>/dev/udp/127.0.0.1/7300
     timer() { echo "$@" >&3; timeout 2 head -n 1 <&3; }
+
+Each line gives the enlarger's name, a number that the timer picked when it was switched on, the number of the latest order that it has heard, and what has happened. Start a test of three strips, from 8 seconds and a third of a stop apart:
+
     timer left 7 0 start 8 1/3 3    # left 1 expose 0 3 8.0 7
-    timer left 7 1 off              # left 2 wait 1 3 10.1
-    timer left 7 2 press            # left 3 expose 1 3 10.1 7
-    timer left 7 2 press            # left 3 expose 1 3 10.1 7
+
+Order 1 tells the timer to expose strip 0 of 3 for 8.0 seconds. The timer reports `off` when the lamp has gone out, and `press` when the printer has moved the paper and pressed the button. A report that's repeated only gets the same order again.
+
+    timer left 7 1 off      # left 2 wait 1 3 10.1
+    timer left 7 2 press    # left 3 expose 1 3 10.1 7
+    timer left 7 2 press    # left 3 expose 1 3 10.1 7
+    timer left 7 3 off      # left 4 wait 2 3 12.7
+    timer left 7 4 press    # left 5 expose 2 3 12.7 7
+    timer left 7 5 off      # left 6 finished
+
+Say that strip 2 looks best, but a little light. Print from it with a sixth of a stop more, burn one part by half a stop, and dodge another by a third. The print has three steps, and the first is a plain exposure of the whole picture:
+
+    timer left 7 6 print 2 plus 1/6 burn 1/2 dodge 1/3    # left 7 expose 0 3 11.3 7 plain
+    timer left 7 7 off                                    # left 8 wait 1 3 5.9 burn
+    timer left 7 8 press                                  # left 9 expose 1 3 5.9 7 burn
+    timer left 7 9 off                                    # left 10 wait 2 3 3.0 dodge
+    timer left 7 10 press                                 # left 11 expose 2 3 3.0 7 dodge
+    timer left 7 11 off                                   # left 12 finished
+
+The print is now ready to develop, and the test is kept for the next one.
 
 ## The protocol
-Each datagram is one line of at most 512 bytes. The printer's dials and keys are on the timer. A timer sends a *report*, and the controller replies with that enlarger's standing *order*. A datagram that isn't a report gets no reply.
+This section is for someone who is building a timer. The printer's dials and keys are on the timer. Each datagram is one line of at most 512 bytes. A timer sends a *report*, and the controller replies with that enlarger's *standing order*, which is the latest one that it has made. A datagram that isn't a report gets no reply.
 
 ### Reports: `NAME BOOT SEQUENCE EVENT #TAG`
 - NAME is the enlarger's own, of up to 32 letters, digits, `-` and `_`. **Never give two timers one name.** The controller takes them for one timer that keeps rebooting, so they spoil each other's sheets, and nothing is logged.
@@ -35,7 +62,7 @@ Each datagram is one line of at most 512 bytes. The printer's dials and keys are
 | `drop` | Take the waiting burn out of this print. See Dropping a step, below. |
 | `cancel` | Give up this sheet. |
 
-Start and Print are refused as `wrong-key` while a sheet is under way, so that a slip can't lose the printer's place. Cancel the sheet first.
+Start and Print are refused as `wrong-key` while a sheet is under way, so that a slip can't lose the printer's place. Cancel the sheet first. The exception is one from another boot that answers an order to expose, which tells of the reboot and interrupts the strip.
 
 Keys don't expire. One that's pressed while the controller is down takes effect when it's back, and the timer takes no other key meanwhile. Switching the timer off and on may withdraw it. See Withdrawing a key, below.
 
@@ -65,33 +92,34 @@ STRIP is a complete strip of this enlarger's latest test sheet, whether that was
 
 Rounding is to the nearest tenth of a second, with halves going up.
 
-A print is a sheet whose strips are its steps, so what this page says of a sheet's orders and keys holds for it too. Print lights the plain step at once. The dodges and burns follow in the order given, and each waits for `press`, so that the printer can get a card in place. During a print, `expose`, `wait` and `interrupted` end in one more word, before any tag: `plain`, `dodge` or `burn`. Once the test above has finished:
+A print is a sheet whose strips are its steps, so what this page says of a sheet's orders and keys holds for it too. Print lights the plain step at once. The dodges and burns follow in the order given, and each waits for `press`, so that the printer can get a card in place. During a print, `expose`, `wait` and `interrupted` end in one more word, before any tag: `plain`, `dodge` or `burn`. In the print above, T is 14.3 seconds, of which the plain step has 11.3 and the dodge has 3.0.
 
-    timer left 7 6 print 2 plus 1/6 burn 1/2 dodge 1/3    # left 7 expose 0 3 11.3 7 plain
-    timer left 7 7 off                                    # left 8 wait 1 3 5.9 burn
-
-Print's SEQUENCE is judged as any key's is. Then the first of these that fits applies:
-1. While a sheet or print is under way, it's treated as Start is.
-2. `bad-settings` if it isn't in the form above, or STRIP isn't a whole number from 0 to 99.
-3. `no-such-strip` if the latest test has no such complete strip, or there's no test.
-4. `bad-settings` if T or any step would be under 0.1 seconds or over a day. Each is judged by itself, once it's rounded. So T and a burn may come to more than a day, and half of 0.1 seconds is allowed.
+A key that quotes an older order only gets the standing order again, and one that quotes a number that the controller hasn't reached is refused as `unknown-sequence`. Print's SEQUENCE is judged first, in that way. Then the first of these that fits applies:
+1. While a sheet is under way, it's treated as Start is.
+2. It's refused as `bad-settings` if it isn't in the form above, or STRIP isn't a whole number from 0 to 99.
+3. It's refused as `no-such-strip` if the latest test has no such complete strip, or there's no test.
+4. It's refused as `bad-settings` if T or any step would be under 0.1 seconds or over a day. Each is judged by itself, once it's rounded. So T and a burn may come to more than a day, and half of 0.1 seconds is allowed.
 
 ### Dropping a step: `drop`
-In answer to a print's `wait` for a burn, Drop takes that step out of the print. The later steps move up one place and keep their times, and STRIPS is one less. The reply is a new order: `wait` for the step that's now next, or `finished` if none is left. Several burns may be dropped in a row. In the print above:
+In answer to a print's `wait` for a burn, Drop takes that step out of the print. The later steps move up one place and keep their times, and STRIPS is one less. The reply is a new order: `wait` for the step that's now next, or `finished` if none is left. Several burns may be dropped in a row. This begins the same print again, and drops its burn:
 
-    timer left 7 8 drop    # left 9 wait 1 2 3.0 dodge
-    timer left 7 9 drop    # left 9 refused wrong-key
+    timer left 7 12 print 2 plus 1/6 burn 1/2 dodge 1/3    # left 13 expose 0 3 11.3 7 plain
+    timer left 7 13 off                                    # left 14 wait 1 3 5.9 burn
+    timer left 7 14 drop                                   # left 15 wait 1 2 3.0 dodge
+    timer left 7 15 drop                                   # left 15 refused wrong-key
 
 A dodge can't be dropped, since its time is part of T, and the whole print would come out too light. To do without one, press the button and leave the card out, with the lens uncapped.
 
 Drop's SEQUENCE is judged as any key's is, and from another boot at an order to expose, it tells of the reboot. Otherwise it's refused as `wrong-key` at a dodge, during a test sheet, while the lamp is lit, at an interrupted step, and with no sheet under way.
 
 ### Withdrawing a key
-The network may still hold a key after its timer has been switched off. So when a `poll` or `off` quotes a standing `wait` or `interrupted`, and comes from another boot than the report that made that order, the order is *renumbered*: it's given again under the next number, and that report has then made it. Nothing else about the sheet changes, and any key from before now answers an older order, and does nothing. In the print above:
+The network may still hold a key after its timer has been switched off. So when a `poll` or `off` quotes a standing `wait` or `interrupted`, and comes from another boot than the report that made that order, the order is *renumbered*: it's given again under the next number, and that report has then made it. Nothing else about the sheet changes, and any key from before now answers an older order, and does nothing. Here the printer presses Cancel at that dodge, and then switches the timer off and on, so that it becomes boot 8. The Cancel arrives late and does nothing, and the print is finished:
 
-    timer left 8 0 poll      # left 9 wait 1 2 3.0 dodge
-    timer left 8 9 poll      # left 10 wait 1 2 3.0 dodge
-    timer left 7 9 cancel    # left 10 wait 1 2 3.0 dodge
+    timer left 8 0 poll       # left 15 wait 1 2 3.0 dodge
+    timer left 8 15 poll      # left 16 wait 1 2 3.0 dodge
+    timer left 7 15 cancel    # left 16 wait 1 2 3.0 dodge
+    timer left 8 16 press     # left 17 expose 1 2 3.0 8 dodge
+    timer left 8 17 off       # left 18 finished
 
 A key that answers the standing order works from any boot. One that's pressed just as the order is renumbered does nothing, so press it again. `idle` and `finished` are never renumbered.
 
@@ -110,12 +138,14 @@ It needs to remember nothing through a reboot.
 5. Pick a TAG that it has never used before when it starts, and another for each key that it takes. Put the latest in every report, and ignore a reply that doesn't have it.
 
 ## What's proved
-These rules say what the controller does with a report, and what it answers. A sheet is a test or a print, and a print's strips are its steps. A report *answers* the order whose SEQUENCE it quotes. The rules all share these limits:
+`stet prove` shows that these rules hold for every input. They say what the controller does with a report, and what it answers. A sheet is a test or a print, and a print's strips are its steps. A report *answers* the order whose SEQUENCE it quotes. The rules all share these limits:
 - They hold while the server runs. That they hold across a restart is only tested.
 - They hold for each report that the controller handles. That it handles every report that arrives, and sends the reply, is only tested. So is reading and writing the datagrams' text.
 - While the disk is failing, a report may get `later` in place of what a rule promises.
 - They're about orders, and not the lamp. A repeated report gets the standing order again, even an `expose`, so it's the timer's rules that keep the paper from being exposed twice.
 - They take the word of the log, which is Stet's server/wal, and of the socket.
+
+Most of the claims behind them are in src/enlarger_claims.stet, under the same headings. Those on working out times are in src/strips.stet, src/prints.stet and src/f_stops.stet, and those on an order's strip are in src/enlarger.stet. Those on replies, saving and serving are in src/controller.stet, src/journal.stet and src/timers.stet.
 
 **Times**
 - A test strip's time is exactly base × 2^(n × increment), to the nearest tenth, and is never shorter than the one before.
@@ -158,7 +188,19 @@ These rules say what the controller does with a report, and what it answers. A s
 - The server would end if an enlarger reached 2^56 orders, sooner than use a number twice.
 
 ## What's only tested
-- That a restart loads what was saved, and so resumes at the right strip or step with the same latest test, without any dropped step and with withdrawn keys still out of date, and that compacting the log keeps every enlarger. Simulations kill the server, cut its power and break its disk.
-- That the latest test is found in a log that the version before prints wrote, and that a sheet goes on from the logs that the versions before Drop and before renumbering wrote.
-- That the timers' rules are enough. With the first four, the paper gets each strip once and in order, unless the printer chooses Redo or Drop, a print loses at most one burn for each press of Drop, and no sheet gets stuck. With the fifth too, a key that a timer has given up never takes effect, and a timer never shows an order that had been replaced before it started. The tests' timers keep just those rules, and reboot. Their printers pause, cancel, press wrong keys, and run two tests and two prints, or else a print whose burns they drop. The network loses, copies and reorders datagrams, brings back old ones, and gives each timer the others' replies. The club's own timers have to keep those rules too, since the controller can't stop the network from copying a reply.
-- Reading and writing the datagrams, including whether a Print is in the right form, that each report is handled and its reply goes to its sender, the limits on sizes, and the exit codes.
+`stet test --scripts` tests the following, and nothing proves it.
+
+**Restarts and old data**
+- A restart loads what was saved. So a sheet resumes at the right strip or step with the same latest test, a dropped step stays gone, and withdrawn keys stay out of date. Compacting the log keeps every enlarger. Simulations kill the server, cut its power and break its disk.
+- The latest test is found in a log that the version before prints wrote, and a sheet goes on from the logs that the versions before Drop and before renumbering wrote.
+
+**The timers' rules**
+- With the first four rules, the paper gets each strip once and in order, unless the printer chooses Redo or Drop. A print loses at most one burn for each press of Drop, and no sheet gets stuck.
+- With the fifth too, a key that a timer has given up never takes effect, and a timer never shows an order that had been replaced before it started.
+
+The tests' timers keep just those rules, and reboot. Their printers pause, cancel, press wrong keys, and run two tests and two prints, or else a print whose burns they drop. The network loses, copies and reorders datagrams, brings back old ones, and gives each timer the others' replies. The club's own timers have to keep those rules too, since the controller can't stop the network from copying a reply.
+
+**Datagrams and limits**
+- Datagrams are read and written as this page says, which includes judging whether a Print is in the right form.
+- Each report is handled, and its reply goes to its sender.
+- The limits on sizes and the exit codes are as this page and NOTES.md give them.
