@@ -1,5 +1,6 @@
 // What's proved of `Enlarger.decide`. The headings, and the rules under them, are in the order of
-// README.md's "What's proved". A rule says `returns` since `decide` would panic at order 2^56.
+// README.md's "What's proved". A rule is about the calls that return, since `decide` would panic at
+// order 2^56.
 part of enlarger
 
 spec fn Enlarger.is_under_way(self) -> Bool { @phase is not :idle | :finished }
@@ -98,8 +99,8 @@ pub proof fn exactly_these_make_a_new_order(before: Enlarger, report: Report) {
 }
 
 // ## Times
-// The times themselves are claimed in strips.stet and prints.stet, and an order's on
-// `Enlarger.order`.
+// strips.stet and prints.stet claim what the times are, and `Enlarger.order` claims that an order
+// gives the right one.
 
 // Start makes a test and Print makes a print. Each begins at strip 0, with the times that it asks
 // for.
